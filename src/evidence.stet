@@ -1,0 +1,92 @@
+// All that the player knows, and what follows from it. There are no strengths here, so nothing
+// that's worked out from the Evidence can give one away.
+import ./bracket { Bracket, Contestant }
+
+pub data Rematch { winner: Contestant, loser: Contestant }
+
+pub data Evidence {
+  bracket: Frozen<Bracket>,
+  rematches: List<Rematch> = [],
+  // Those whose places are established, from the champion down.
+  podium: List<Contestant>,
+}
+
+pub fn Evidence.new(take bracket: Bracket) -> Evidence {
+  Evidence { podium: [bracket.champion], bracket: Frozen.of(bracket) }
+}
+
+pub fn Evidence.size(self) -> Size { @bracket.size() }
+
+// The next place to be established. The champion's is 1.
+pub fn Evidence.open_place(self) -> Size { @podium.size + 1 }
+
+pub fn Evidence.place_of(self, who: Contestant) -> Size? { try @podium.find(who) + 1 }
+
+pub spec fn Evidence.has_beaten(self, winner: Contestant, loser: Contestant) -> Bool {
+  (@bracket.defeats[loser] is some(defeat) and defeat.winner == winner)
+    or @rematches.has(Rematch { winner, loser })
+}
+
+// A contender could still deserve the open place. One loss to anyone off the podium rules that out.
+pub fn Evidence.is_contender(self, who: Contestant) -> Bool {
+  require who < @size()
+  claim if result {
+    every other: Contestant {
+      if @has_beaten(other, who) { @podium.has(other) }
+    }
+  }
+
+  claim if not result {
+    @podium.has(who) or any other: Contestant { @has_beaten(other, who) and not @podium.has(other) }
+  }
+
+  if @podium.has(who) { return false }
+  if @bracket.defeats[who] is some(defeat) and not @podium.has(defeat.winner) { return false }
+  @rematches.all(rematch => rematch.loser != who or @podium.has(rematch.winner))
+}
+
+pub fn Evidence.contenders(self) -> List<Contestant> {
+  claim every who in result { who < @size() and @is_contender(who) }
+  claim every who in 0..@size() {
+    if @is_contender(who) { result.has(who) }
+  }
+
+  claim result.all_distinct(who => who)
+
+  var found = List<Contestant>()
+  for who in 0..@size() {
+    // They're found in rising order, which is why none comes twice.
+    invariant found.all_distinct(each => each) and every earlier in found { earlier < who }
+
+    if @is_contender(who) { found.push(who) }
+  }
+
+  found
+}
+
+// Returns those off the podium who have beaten `who`, in the order that they did.
+pub fn Evidence.ruled_out_by(self, who: Contestant) -> List<Contestant> {
+  var winners = List<Contestant>()
+  if @bracket.defeats[who] is some(defeat) { winners.push(defeat.winner) }
+  for rematch in @rematches {
+    if rematch.loser == who { winners.push(rematch.winner) }
+  }
+
+  winners.filter(winner => not @podium.has(winner))
+}
+
+// Returns those off the podium from whom a chain of wins leads down to `who`.
+pub fn Evidence.known_betters(self, who: Contestant) -> List<Contestant> {
+  var betters = @ruled_out_by(who), searched = 0
+  while searched < betters.size {
+    for better in @ruled_out_by(betters[searched]) { betters.push_unique(better) }
+    searched += 1
+  }
+
+  betters
+}
+
+// The highest place that the known results leave possible.
+pub fn Evidence.best_place(self, who: Contestant) -> Size {
+  @place_of(who) else (@open_place() + @known_betters(who).size)
+}

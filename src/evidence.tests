@@ -1,0 +1,30 @@
+// 2 beat 3, 1 and 6. 6 beat 7 and 5. 1 beat 0, and 5 beat 4.
+fn eight() -> Evidence { Evidence.new(Bracket.play(3, [3, 5, 7, 6, 0, 1, 4, 2])) }
+
+test "the contenders for second are those whom the champion beat" {
+  expect eight().contenders() == [1, 3, 6]
+  expect eight().open_place() == 2
+}
+
+test "losing a rematch rules a contender out, until its winner is placed" {
+  var known = eight()
+  known.rematches.push(Rematch { winner: 1, loser: 6 })
+  known.rematches.push(Rematch { winner: 3, loser: 1 })
+  expect known.contenders() == [3]
+  expect known.ruled_out_by(6) == [1]
+
+  known.podium.push(3)
+  expect known.contenders() == [1]
+  known.podium.push(1)
+  expect known.contenders() == [0, 6]
+}
+
+test "the best possible place follows chains of wins, and counts nobody twice" {
+  var known = eight()
+  expect List.filled_by(8, who => known.best_place(who)) == [3, 2, 1, 2, 4, 3, 2, 3]
+
+  known.rematches.push(Rematch { winner: 1, loser: 6 })
+  known.rematches.push(Rematch { winner: 0, loser: 5 })
+  expect known.known_betters(4).sorted() == [0, 1, 5, 6]
+  expect known.best_place(4) == 6
+}
