@@ -1,6 +1,6 @@
 // All that the player knows, and what follows from it. There are no strengths here, so nothing
 // that's worked out from the Evidence can give one away.
-import ./bracket { Bracket, Contestant }
+import ./bracket { Bracket, Contestant, stronger_always_won }
 
 pub data Rematch { winner: Contestant, loser: Contestant }
 
@@ -25,6 +25,15 @@ pub fn Evidence.place_of(self, who: Contestant) -> Size? { try @podium.find(who)
 pub spec fn Evidence.has_beaten(self, winner: Contestant, loser: Contestant) -> Bool {
   (@bracket.defeats[loser] is some(defeat) and defeat.winner == winner)
     or @rematches.has(Rematch { winner, loser })
+}
+
+// `who` has no place yet, and everyone else who has none has lost to somebody who has none.
+pub spec fn Evidence.rules_out_all_but(self, who: Contestant) -> Bool {
+  not @podium.has(who) and every other in 0..@bracket.defeats.size {
+    other == who
+      or @podium.has(other)
+      or any winner: Contestant { @has_beaten(winner, other) and not @podium.has(winner) }
+  }
 }
 
 // A contender could still deserve the open place. One loss to anyone off the podium rules that out.
@@ -86,7 +95,48 @@ pub fn Evidence.known_betters(self, who: Contestant) -> List<Contestant> {
   betters
 }
 
+// Returns how a rematch of two unplaced contestants would end, if a chain of wins already says.
+pub fn Evidence.foregone_result(self, a: Contestant, b: Contestant) -> Rematch? {
+  if @known_betters(b).has(a) { return Rematch { winner: a, loser: b } }
+  if @known_betters(a).has(b) { return Rematch { winner: b, loser: a } }
+  none
+}
+
 // The highest place that the known results leave possible.
 pub fn Evidence.best_place(self, who: Contestant) -> Size {
   @place_of(who) else (@open_place() + @known_betters(who).size)
+}
+
+// Whether these strengths would have given every known result.
+pub spec fn Evidence.fits(self, strengths: [Int]) -> Bool {
+  stronger_always_won(@bracket.defeats, strengths) and every rematch in @rematches {
+    rematch.winner < strengths.size
+      and rematch.loser < strengths.size
+      and strengths[rematch.winner] > strengths[rematch.loser]
+  }
+}
+
+// Whatever the strengths may be, if they fit the results, nobody off the podium is stronger than
+// all the contenders. So the open place belongs to one of them.
+pub proof fn the_best_is_a_contender(known: Evidence, strengths: [Int], who: Contestant) {
+  require known.fits(strengths), who < known.size(), not known.podium.has(who)
+  claim any best in 0..known.size() {
+    known.is_contender(best) and strengths[best] >= strengths[who]
+  }
+
+  best = strongest_unplaced(known.podium, strengths, who, strengths.size)
+  prove known.is_contender(best)
+}
+
+// The strongest of `who` and the unplaced among the first `count` contestants.
+spec fn strongest_unplaced(podium: [Contestant], strengths: [Int], who: Int, count: Int) -> Int {
+  require 0 <= who < strengths.size, 0 <= count <= strengths.size, not podium.has(who)
+  claim 0 <= result < strengths.size and not podium.has(result)
+  claim strengths[result] >= strengths[who]
+  claim every other in 0..count { podium.has(other) or strengths[result] >= strengths[other] }
+
+  if count == 0 { return who }
+  last = count - 1
+  best = strongest_unplaced(podium, strengths, who, last)
+  if not podium.has(last) and strengths[last] > strengths[best] { last } else { best }
 }

@@ -1,0 +1,131 @@
+// The referee. It alone holds the strengths, and it decides rematches and placings.
+import ./bracket { Bracket, Contestant, Rounds, field_size, play_match }
+import ./evidence { Evidence, Rematch, the_best_is_a_contender }
+
+// The champion's place, and the three that the player has to establish.
+pub const places = 4
+
+pub type Outcome = solved | out_of_rematches | gave_up
+
+pub type Refusal =
+  | game_over
+  | same_contestant
+  | already_placed(Contestant)
+  | already_known(Rematch)
+  | no_rematches_left
+  | ruled_out(who: Contestant, beaten_by: Contestant)
+  | not_proved(rival: Contestant)
+
+pub type Game {
+  strengths: Frozen<List<Int>>,
+  pub readonly known: Evidence,
+  pub readonly has_given_up: Bool = false,
+}
+  claim @strengths.value.all_distinct(strength => strength)
+  // The stronger contestant won every match and every rematch.
+  claim @known.fits(@strengths.value)
+  // No placing is ever wrong.
+  claim is_the_true_top(@known.podium, @strengths.value)
+  claim 1 <= @known.podium.size <= places and @known.podium[0] == @known.bracket.champion
+  claim @known.rematches.size <= allowance(@known.bracket.rounds)
+
+// The podium is in order of strength, and everyone off it is weaker than everyone on it.
+spec fn is_the_true_top(podium: [Contestant], strengths: [Int]) -> Bool {
+  (every who in podium { who < strengths.size })
+    and (every at in 1..podium.size { strengths[podium[at - 1]] > strengths[podium[at]] })
+    and every who in podium {
+      every other in 0..strengths.size { podium.has(other) or strengths[other] < strengths[who] }
+    }
+}
+
+// With care, each place has at most one contender for each round, and a rematch rules out one.
+pub fn allowance(rounds: Rounds) -> Size { (places - 1) * (rounds - 1) }
+
+pub fn Game.new(rounds: Rounds, take strengths: List<Int>) -> Game {
+  require strengths.size == field_size(rounds)
+  proved require strengths.all_distinct(strength => strength)
+
+  known = Evidence.new(Bracket.play(rounds, strengths))
+  spec unplaced = Evidence { ..known, podium: [] }
+  prove every who in 0..strengths.size { strengths[who] <= strengths[known.bracket.champion] } by {
+    the_best_is_a_contender(unplaced, strengths, who)
+  }
+
+  Game { strengths: Frozen.of(strengths), known }
+}
+
+pub fn Game.rematches_left(self) -> Size {
+  allowance(@known.bracket.rounds) - @known.rematches.size
+}
+
+// Returns none while the game goes on. It does so after the last rematch if a place can be claimed.
+pub fn Game.outcome(self) -> Outcome? {
+  if @known.podium.size == places { return :solved }
+  if @has_given_up { return :gave_up }
+  if @rematches_left() == 0 and @known.contenders().size > 1 { return :out_of_rematches }
+  none
+}
+
+pub fn Game.is_over(self) -> Bool { @outcome() is not none }
+
+pub fn Game.rematch(edit self, a: Contestant, b: Contestant) -> Rematch {
+  require a < @known.size() and b < @known.size()
+  claim if fails { identical(self, old self) }
+  claim @strengths == old @strengths and @has_given_up == old @has_given_up
+  claim if succeeds {
+    (result == Rematch { winner: a, loser: b } or result == Rematch { winner: b, loser: a })
+      and @known.rematches == old @known.rematches + [result]
+      and @known.bracket == old @known.bracket
+      and @known.podium == old @known.podium
+  }
+
+  if @is_over() { fail Refusal.game_over }
+  if a == b { fail Refusal.same_contestant }
+  if @known.podium.has(a) { fail Refusal.already_placed(a) }
+  if @known.podium.has(b) { fail Refusal.already_placed(b) }
+  if @known.foregone_result(a, b) is some(foregone) { fail Refusal.already_known(foregone) }
+  if @rematches_left() == 0 { fail Refusal.no_rematches_left }
+
+  (winner, loser) = play_match(@strengths.value, a, b)
+  @known.rematches.push(Rematch { winner, loser })
+  Rematch { winner, loser }
+}
+
+// Gives the open place to `who`, if the known results prove it.
+pub fn Game.award(edit self, who: Contestant) {
+  require who < @known.size()
+  claim succeeds == (not (old self).is_over() and (old @known).rules_out_all_but(who))
+  claim if fails { identical(self, old self) }
+  claim @strengths == old @strengths
+  claim if succeeds { @known.podium == old @known.podium + [who] }
+
+  if @is_over() { fail Refusal.game_over }
+  if @known.podium.has(who) { fail Refusal.already_placed(who) }
+  if @known.contenders().first_where(other => other != who) is some(rival) {
+    winner = @known.ruled_out_by(who).first() else fail Refusal.not_proved(rival)
+    fail Refusal.ruled_out(who, winner)
+  }
+
+  prove every other in 0..@known.size() {
+    if not @known.podium.has(other) { @strengths.value[other] <= @strengths.value[who] }
+  } by {
+    the_best_is_a_contender(@known, @strengths.value, other)
+  }
+
+  @known.podium.push(who)
+}
+
+pub fn Game.give_up(edit self) {
+  claim @is_over() and @strengths == old @strengths
+
+  if not @is_over() { @has_given_up = true }
+}
+
+// Where `who` really stands in the whole field. It's a secret until the game is over.
+pub fn Game.true_place(self, who: Contestant) -> Size? {
+  claim (result is none) == not @is_over()
+
+  if not @is_over() { return none }
+  own = @strengths.value[who]
+  1 + @strengths.value.count(strength => strength > own)
+}
