@@ -115,8 +115,8 @@ pub fn Bracket.play(rounds: Rounds, strengths: [Int]) -> Bracket {
     invariant standing.size == 1 << (rounds - played) and lists_the_unbeaten(standing, defeats)
     invariant is_knockout(defeats, played) and stronger_always_won(defeats, strengths)
 
-    survivors.push(standing)
-    standing = play_round(strengths, played + 1, standing, edit defeats)
+    winners = play_round(strengths, played + 1, standing, edit defeats)
+    survivors.push(replace(edit standing, winners))
   }
 
   survivors.push(standing)
