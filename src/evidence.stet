@@ -37,17 +37,15 @@ pub spec fn Evidence.rules_out_all_but(self, who: Contestant) -> Bool {
 }
 
 // A contender could still deserve the open place. One loss to anyone off the podium rules that out.
+pub spec fn Evidence.contends(self, who: Contestant) -> Bool {
+  who < @bracket.defeats.size and not @podium.has(who) and every other: Contestant {
+    if @has_beaten(other, who) { @podium.has(other) }
+  }
+}
+
 pub fn Evidence.is_contender(self, who: Contestant) -> Bool {
   require who < @size()
-  claim if result {
-    every other: Contestant {
-      if @has_beaten(other, who) { @podium.has(other) }
-    }
-  }
-
-  claim if not result {
-    @podium.has(who) or any other: Contestant { @has_beaten(other, who) and not @podium.has(other) }
-  }
+  claim result == @contends(who)
 
   if @podium.has(who) { return false }
   if @bracket.defeats[who] is some(defeat) and not @podium.has(defeat.winner) { return false }
@@ -55,9 +53,9 @@ pub fn Evidence.is_contender(self, who: Contestant) -> Bool {
 }
 
 pub fn Evidence.contenders(self) -> List<Contestant> {
-  claim every who in result { who < @size() and @is_contender(who) }
+  claim every who in result { @contends(who) }
   claim every who in 0..@size() {
-    if @is_contender(who) { result.has(who) }
+    if @contends(who) { result.has(who) }
   }
 
   claim result.all_distinct(who => who)
@@ -75,6 +73,8 @@ pub fn Evidence.contenders(self) -> List<Contestant> {
 
 // Returns those off the podium who have beaten `who`, in the order that they did.
 pub fn Evidence.ruled_out_by(self, who: Contestant) -> List<Contestant> {
+  claim every winner in result { @has_beaten(winner, who) and not @podium.has(winner) }
+
   var winners = List<Contestant>()
   if @bracket.defeats[who] is some(defeat) { winners.push(defeat.winner) }
   for rematch in @rematches {
@@ -86,6 +86,8 @@ pub fn Evidence.ruled_out_by(self, who: Contestant) -> List<Contestant> {
 
 // Returns those off the podium from whom a chain of wins leads down to `who`.
 pub fn Evidence.known_betters(self, who: Contestant) -> List<Contestant> {
+  claim if @contends(who) { result.is_empty() }
+
   var betters = @ruled_out_by(who), searched = 0
   while searched < betters.size {
     for better in @ruled_out_by(betters[searched]) { betters.push_unique(better) }
@@ -97,6 +99,8 @@ pub fn Evidence.known_betters(self, who: Contestant) -> List<Contestant> {
 
 // Returns how a rematch of two unplaced contestants would end, if a chain of wins already says.
 pub fn Evidence.foregone_result(self, a: Contestant, b: Contestant) -> Rematch? {
+  claim if @contends(a) and @contends(b) { result is none }
+
   if @known_betters(b).has(a) { return Rematch { winner: a, loser: b } }
   if @known_betters(a).has(b) { return Rematch { winner: b, loser: a } }
   none
@@ -120,12 +124,10 @@ pub spec fn Evidence.fits(self, strengths: [Int]) -> Bool {
 // all the contenders. So the open place belongs to one of them.
 pub proof fn the_best_is_a_contender(known: Evidence, strengths: [Int], who: Contestant) {
   require known.fits(strengths), who < known.size(), not known.podium.has(who)
-  claim any best in 0..known.size() {
-    known.is_contender(best) and strengths[best] >= strengths[who]
-  }
+  claim any best in 0..known.size() { known.contends(best) and strengths[best] >= strengths[who] }
 
   best = strongest_unplaced(known.podium, strengths, who, strengths.size)
-  prove known.is_contender(best)
+  prove known.contends(best)
 }
 
 // The strongest of `who` and the unplaced among the first `count` contestants.

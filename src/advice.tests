@@ -1,0 +1,61 @@
+import random
+import ./bracket { Rounds, full_rounds }
+import ./draw
+import ./game { Game }
+
+fn dealt(seed: Int, rounds: Rounds) -> Game {
+  var rng = random.new(seed)
+  Game.new(rounds, draw.deal(edit rng, rounds))
+}
+
+fn played_out(take game: Game, choose: fn(Evidence) -> Advice) -> Game {
+  while not game.is_over() {
+    match choose(game.known) {
+      :award(who) => game.award(who)
+      :rematch(a, b) => _ = game.rematch(a, b)
+    }
+  }
+
+  game
+}
+
+fn wins(known: Evidence, who: Contestant) -> Int {
+  known.bracket.rounds_won(who) + known.rematches.count(rematch => rematch.winner == who)
+}
+
+fn first_two_by(known: Evidence, key: fn(Contestant) -> Int) -> Advice {
+  queue = known.contenders().sorted_by(key)
+  if queue.size == 1 { :award(queue[0]) } else { :rematch(queue[0], queue[1]) }
+}
+
+test "the advice starts with those who went out first" {
+  var game = Game.new(3, [3, 5, 7, 6, 0, 1, 4, 2])
+  expect advise(game.known) == :rematch(3, 1)
+  _ = game.rematch(3, 1)
+  expect advise(game.known) == :rematch(3, 6)
+  _ = game.rematch(3, 6)
+  expect advise(game.known) == :award(3)
+}
+
+test "following the advice solves a game of any size" {
+  expect played_out(dealt(each(0..5), each(2..=full_rounds)), advise).outcome() == :solved
+}
+
+test "pairing those with the fewest wins, as the help page suggests, works too" {
+  for seed in 0..40 {
+    game =
+      played_out(dealt(seed, full_rounds), known => first_two_by(known, who => wins(known, who)))
+    expect game.outcome() == :solved
+  }
+}
+
+test "a player who starts with the big names usually runs out of rematches" {
+  var losses = 0
+  for seed in 0..40 {
+    game =
+      played_out(dealt(seed, full_rounds), known => first_two_by(known, who => -wins(known, who)))
+    if game.outcome() == :out_of_rematches { losses += 1 }
+  }
+
+  expect losses > 20
+}
