@@ -3,7 +3,7 @@
 // next. That keeps the winner's record short, and with it the list of contenders for the next
 // place.
 import ./bracket { Contestant, Defeat }
-import ./evidence { Evidence, Rematch }
+import ./evidence { Evidence, Rematch, stay_in_field }
 
 pub type Advice = award(Contestant) | rematch(Contestant, Contestant)
 
@@ -24,6 +24,7 @@ pub spec fn stage_of(known: Evidence, who: Int) -> Int {
 }
 
 fn stages(defeats: [Defeat?], rematches: [Rematch]) -> List<Int> {
+  proved require stay_in_field(rematches, defeats.size)
   claim result.size == defeats.size
   claim every who, round in result { round == stage(defeats, rematches, who) }
 
@@ -57,6 +58,9 @@ pub spec fn are_earliest_contenders(
 }
 
 pub fn advise(known: Evidence) -> Advice {
+  proved require stay_in_field(known.rematches, known.size())
+  proved require any who: Contestant { known.contends(who) }
+  claim never panics
   claim if result is :award(who) {
     every other: Contestant { known.contends(other) == (other == who) }
   }

@@ -4,6 +4,10 @@ import ./bracket { Bracket, Contestant, stronger_always_won }
 
 pub data Rematch { winner: Contestant, loser: Contestant }
 
+pub spec fn stay_in_field(rematches: [Rematch], size: Int) -> Bool {
+  every rematch in rematches { rematch.winner < size and rematch.loser < size }
+}
+
 pub data Evidence {
   bracket: Frozen<Bracket>,
   rematches: List<Rematch> = [],
@@ -73,6 +77,7 @@ pub fn Evidence.contenders(self) -> List<Contestant> {
 
 // Returns those off the podium who have beaten `who`, in the order that they did.
 pub fn Evidence.ruled_out_by(self, who: Contestant) -> List<Contestant> {
+  require who < @size()
   claim every winner in result { @has_beaten(winner, who) and not @podium.has(winner) }
 
   var winners = List<Contestant>()
@@ -88,10 +93,13 @@ pub fn Evidence.ruled_out_by(self, who: Contestant) -> List<Contestant> {
 pub fn Evidence.known_betters(self, who: Contestant) -> List<Contestant> {
   claim if @contends(who) { result.is_empty() }
 
-  var betters = @ruled_out_by(who), searched = 0
-  while searched < betters.size {
-    for better in @ruled_out_by(betters[searched]) { betters.push_unique(better) }
-    searched += 1
+  var betters = @ruled_out_by(who)
+  for searched in 0..@size() {
+    invariant if @contends(who) { betters.is_empty() }
+    invariant if stay_in_field(@rematches, @size()) { betters.all(better => better < @size()) }
+
+    next = betters.get(searched) else break
+    for better in @ruled_out_by(next) { betters.push_unique(better) }
   }
 
   betters

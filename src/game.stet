@@ -68,6 +68,25 @@ pub fn Game.outcome(self) -> Outcome? {
 
 pub fn Game.is_over(self) -> Bool { @outcome() is not none }
 
+pub proof fn someone_contends(game: Game) {
+  require game.known.podium.size < places
+  claim any who: Contestant { game.known.contends(who) }
+
+  // The podium holds three at most, so one of the first four in the draw is off it.
+  podium = game.known.podium
+  unplaced = if not podium.has(0) {
+    0
+  } else if not podium.has(1) {
+    1
+  } else if not podium.has(2) {
+    2
+  } else {
+    3
+  }
+
+  the_best_is_a_contender(game.known, game.strengths.value, unplaced)
+}
+
 pub fn Game.rematch(edit self, a: Contestant, b: Contestant) -> Rematch {
   require a < @known.size() and b < @known.size()
   claim if fails { identical(self, old self) }
