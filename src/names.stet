@@ -2,7 +2,7 @@
 import random { Rng }
 
 // The screen's columns are laid out for names of at most this many characters.
-pub const max_name_size = 13
+pub const max_name_size = 12
 
 const given_names = """
   Abe Ada Agnes Aiko Alba Alma Amos Anya Arlo Asha Basil Bea Bruno Cato Chen Clara Cleo Cora Cyril
@@ -31,7 +31,8 @@ pub fn invent(edit rng: Rng, count: Size) -> List<Text> {
 
   var names = Set<Text>()
   while names.size < count {
-    names.add("{pick(edit rng, given)} {pick(edit rng, starts)}{pick(edit rng, ends)}")
+    name = "{pick(edit rng, given)} {pick(edit rng, starts)}{pick(edit rng, ends)}"
+    if name.size <= max_name_size { names.add(name) }
   }
 
   names.keys()

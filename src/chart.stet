@@ -1,0 +1,147 @@
+// Draws the bracket. A few rounds have names, and the earlier ones shrink away to their left.
+import extra/tui { Frame, Style }
+import ./app { App }
+import ./bracket { Bracket }
+import ./camera { Layout, Slot, Viewport }
+import ./looks
+import ./names { max_name_size }
+
+// A badge, a name, a space and the line that joins two opponents.
+const column_width = max_name_size + 3
+const least_margin = 6
+const heading_rows = 1
+const locator_width = 1
+
+pub fn viewport(columns: Size, rows: Size) -> Viewport {
+  Viewport {
+    columns: max((columns - least_margin - locator_width) / column_width, 1),
+    rows: max(rows - heading_rows, 0),
+  }
+}
+
+pub fn draw(edit frame: Frame, app: App) {
+  room = viewport(frame.columns, frame.rows)
+  layout = app.camera.layout(app.bracket(), room)
+  margin = max(frame.columns - locator_width - room.columns * column_width, 0)
+  var body = Frame.new((frame.columns, room.rows))
+  draw_margin(edit body, layout, margin)
+
+  for round in layout.first_round..=layout.last_round {
+    left = margin + (round - layout.first_round) * column_width
+    style = if round == app.camera.cursor.round { looks.strong } else { looks.faint }
+    frame.put(left + 1, 0, heading(app.bracket(), round), style)
+    for slot in layout.slots_in_view(round, room.rows) {
+      draw_name(edit body, app, slot, left, layout.row_of(slot))
+      if round < app.bracket().rounds {
+        draw_branch(edit body, app, layout, slot, left + column_width - 1)
+      }
+    }
+  }
+
+  draw_locator(edit body, layout)
+  frame.put_frame(0, heading_rows, body)
+}
+
+// A column is headed by the round that its names are about to play.
+fn heading(bracket: Bracket, played: Size) -> Text {
+  match bracket.rounds - played {
+    0 => "Champion"
+    1 => "Final"
+    2 => "Semi-final"
+    3 => "Quarter-final"
+    else => "Round {played + 1}"
+  }
+}
+
+// The subject's run is picked out in color.
+fn line_style(app: App, slot: Slot) -> Style {
+  if slot.holder(app.bracket()) == app.subject() { looks.accent } else { looks.faint }
+}
+
+fn draw_name(edit frame: Frame, app: App, slot: Slot, left: Int, row: Int) {
+  who = slot.holder(app.bracket())
+  style = if who == app.subject() { looks.accent } else { looks.plain }
+  frame.put(left, row, " {app.name(who)} ", Style { ..style, reverse: slot == app.camera.cursor })
+  if slot.round < app.bracket().rounds {
+    used = app.name(who).size + 2
+    frame.put(left + used, row, "─".repeat(column_width - 1 - used), line_style(app, slot))
+  }
+}
+
+// Draws the line from a name up or down to the winner of its next match.
+fn draw_branch(edit frame: Frame, app: App, layout: Layout, slot: Slot, column: Int) {
+  next = Slot { round: slot.round + 1, index: slot.index / 2 }
+  (from, to) = (layout.row_of(slot), layout.row_of(next))
+  style = line_style(app, slot)
+  for row in max(min(from, to) + 1, 0)..min(max(from, to), frame.rows) {
+    frame.put(column, row, "│", style)
+  }
+
+  frame.put(column, from, if from < to { "┐" } else { "┘" }, style)
+  frame.put(column, to, "├", line_style(app, next))
+}
+
+// The bit for each dot of a Braille character, by its column and then its row.
+const braille_bits: [[u32; 4]; 2] = [[0x01, 0x02, 0x04, 0x40], [0x08, 0x10, 0x20, 0x80]]
+const blank_braille: u32 = 0x2800
+const dots_per_round = 2
+
+// Returns one row of a picture, in dots, of the rounds that are too small to have names.
+fn earlier_rounds(layout: Layout, row: Int, width: Size) -> Text {
+  var line = ""
+  for column in reverse 0..width {
+    var code = blank_braille
+    for across, bits in braille_bits {
+      for down, bit in bits {
+        // The picture starts half a row down, so that each tree's root is level with its name.
+        if has_dot(layout, 2 * column + 1 - across, 4 * (layout.top + row) + down - 2) {
+          code |= bit
+        }
+      }
+    }
+
+    line.push_char(Char.of(code) else panic("every set of dots is a character"))
+  }
+
+  line
+}
+
+// `back` counts dots leftward from the names, and `down` from the top of the whole bracket.
+fn has_dot(layout: Layout, back: Int, down: Int) -> Bool {
+  depth = back / dots_per_round
+  if depth >= layout.first_round or not 0 <= down < 4 * (layout.height - 1) { return false }
+
+  tree_height = 4 * layout.pitch
+  match_height = tree_height >> depth
+  if match_height < 2 { return down % tree_height > 0 }
+  if match_height == 2 { return down % 2 == 1 }
+
+  at = down % match_height
+  (upper, lower) = (match_height / 4, 3 * match_height / 4)
+  if back % dots_per_round == 0 { upper <= at <= lower } else { at == upper or at == lower }
+}
+
+// Left of the names are the earlier rounds or, if there are none, the numbers of the draw's lines.
+fn draw_margin(edit frame: Frame, layout: Layout, width: Size) {
+  if layout.first_round > 0 {
+    for row in 0..frame.rows {
+      frame.put(0, row, earlier_rounds(layout, row, width), looks.faint)
+    }
+
+    return
+  }
+
+  for slot in layout.slots_in_view(0, frame.rows) {
+    number = (slot.index + 1).with_commas()
+    frame.put(width - number.size, layout.row_of(slot), number, looks.faint)
+  }
+}
+
+// A strip at the right stands for the whole field, and is thick beside the part that's in view.
+fn draw_locator(edit frame: Frame, layout: Layout) {
+  first = layout.top * frame.rows / layout.height
+  last = (layout.top + frame.rows - 1) * frame.rows / layout.height
+  for row in 0..frame.rows {
+    frame.put(frame.columns - 1, row, if first <= row <= last { "▒" } else { "·" }, looks.faint)
+  }
+}
