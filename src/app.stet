@@ -9,7 +9,16 @@ import ./names
 // A random draw has a number below this, which is short enough to pass to a friend.
 pub const random_draws = 1_000_000
 
-pub data App { draw_number: u32, names: Frozen<List<Text>>, game: Game, camera: Camera }
+pub data App {
+  draw_number: u32,
+  names: Frozen<List<Text>>,
+  game: Game,
+  camera: Camera,
+  // The selected line of the subject's record.
+  record_row: Size = 0,
+  // Where each jump started, so that it can be retraced.
+  trail: List<(Camera, Size)> = [],
+}
 
 pub fn App.new(draw_number: u32, rounds: Rounds = full_rounds) -> App {
   var rng = random.new(draw_number)
@@ -32,10 +41,23 @@ pub fn App.subject(self) -> Contestant { @camera.cursor.holder(@bracket()) }
 pub type CameraMove = pan(slots: Int) | step(rounds: Int) | zoom_out(levels: Int)
 
 pub fn App.move_camera(edit self, viewport: Viewport, move: CameraMove) {
+  subject = @subject()
   bracket = @game.known.bracket.value
   match move {
     :pan(slots) => @camera.pan(bracket, slots)
     :step(rounds) => @camera.step(bracket, viewport, rounds)
     :zoom_out(levels) => @camera.zoom_out(bracket, viewport, levels)
   }
+
+  if @subject() != subject { @record_row = 0 }
+}
+
+pub fn App.visit(edit self, who: Contestant) {
+  @trail.push((@camera, @record_row))
+  @camera = Camera.on(@bracket(), who)
+  @record_row = 0
+}
+
+pub fn App.go_back(edit self) {
+  if @trail.pop() is some(earlier) { (@camera, @record_row) = earlier }
 }

@@ -119,6 +119,33 @@ pub fn Evidence.best_place(self, who: Contestant) -> Size {
   @place_of(who) else (@open_place() + @known_betters(who).size)
 }
 
+// One line of a contestant's record. A rematch has no round.
+pub data Meeting { opponent: Contestant, has_won: Bool, round: Size? }
+
+// Returns all of a contestant's matches, in the order that they were played.
+pub fn Evidence.record_of(self, who: Contestant) -> List<Meeting> {
+  var record = List<Meeting>()
+  for earlier, opponent in @bracket.victims(who) {
+    record.push(Meeting { opponent, has_won: true, round: earlier + 1 })
+  }
+
+  if @bracket.defeats[who] is some(defeat) {
+    record.push(Meeting { opponent: defeat.winner, has_won: false, round: defeat.round })
+  }
+
+  for rematch in @rematches {
+    if rematch.winner == who {
+      record.push(Meeting { opponent: rematch.loser, has_won: true, round: none })
+    }
+
+    if rematch.loser == who {
+      record.push(Meeting { opponent: rematch.winner, has_won: false, round: none })
+    }
+  }
+
+  record
+}
+
 // Whether these strengths would have given every known result.
 pub spec fn Evidence.fits(self, strengths: [Int]) -> Bool {
   stronger_always_won(@bracket.defeats, strengths) and every rematch in @rematches {

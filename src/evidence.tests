@@ -28,3 +28,15 @@ test "the best possible place follows chains of wins, and counts nobody twice" {
   expect known.known_betters(4).sorted() == [0, 1, 5, 6]
   expect known.best_place(4) == 6
 }
+
+test "a record lists the tournament's matches and then the rematches" {
+  var known = eight()
+  known.rematches.push(Rematch { winner: 1, loser: 6 })
+  known.rematches.push(Rematch { winner: 3, loser: 1 })
+  expect known.record_of(1) == [
+    Meeting { opponent: 0, has_won: true, round: 1 },
+    Meeting { opponent: 2, has_won: false, round: 2 },
+    Meeting { opponent: 6, has_won: true, round: none },
+    Meeting { opponent: 3, has_won: false, round: none },
+  ]
+}

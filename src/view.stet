@@ -5,11 +5,23 @@ import ./app { App, CameraMove }
 import ./camera { Viewport }
 import ./chart
 import ./looks
+import ./sidebar
 
 // This runs again after every key, so the state changes only inside handlers.
 pub fn show(edit app: App) {
   header(app)
-  ui.row(height: :fill, () => bracket_pane(edit app))
+  ui.row(height: :fill, () => {
+    bracket_pane(edit app)
+    ui.column(width: :fixed(sidebar.width), () => sidebar.record_pane(edit app))
+  })
+
+  for place, digit in "1234".char_list() {
+    if app.game.known.podium.get(place) is some(who) and ui.is_pressed(:char(digit)) {
+      app.visit(who)
+    }
+  }
+
+  if ui.is_pressed(:backspace) { app.go_back() }
   if ui.is_pressed(:char('q'), help: "quit") { ui.quit() }
   ui.key_help()
 }
@@ -25,6 +37,7 @@ fn header(app: App) {
 fn bracket_pane(edit app: App) {
   ui.control("bracket", width: :fill, height: :fill, _ => ui.with_size((columns, rows) => {
     camera_keys(edit app, chart.viewport(columns, rows))
+    if ui.is_pressed(:enter) { ui.focus("record") }
     ui.canvas((edit frame) => chart.draw(edit frame, app))
   }))
 }

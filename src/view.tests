@@ -3,6 +3,7 @@
 const down = "\x1b[B"
 const left = "\x1b[D"
 const end = "\x1b[F"
+const backspace = "\x7f"
 
 type Player { app: App, session: ui.Session }
 
@@ -37,4 +38,21 @@ test "any keys can be pressed on a screen of any size" (columns: u8, rows: u8, c
     player.session.send_event(events[choice % events.size])
     _ = player.press("")
   }
+}
+
+test "Enter follows a match to the opponent, and Backspace retraces it" {
+  var player = Player.new(14)
+  champion = player.app.subject()
+  victim = player.app.bracket().victims(champion)[1]
+  expect player.press("").contains("Proved 1st")
+
+  followed = player.press("\r{down}\r")
+  expect player.app.subject() == victim and followed.contains("Could be 2nd")
+  expect followed.contains("R2  lost to")
+  expect player.press("\r").contains("At best 3rd")
+
+  _ = player.press(backspace.repeat(3))
+  expect player.app.subject() == champion and player.app.record_row == 1
+  _ = player.press("\r21")
+  expect player.app.subject() == champion
 }
