@@ -19,10 +19,6 @@ fn played_out(take game: Game, choose: fn(Evidence) -> Advice) -> Game {
   game
 }
 
-fn wins(known: Evidence, who: Contestant) -> Int {
-  known.bracket.rounds_won(who) + known.rematches.count(rematch => rematch.winner == who)
-}
-
 fn first_two_by(known: Evidence, key: fn(Contestant) -> Int) -> Advice {
   queue = known.contenders().sorted_by(key)
   if queue.size == 1 { :award(queue[0]) } else { :rematch(queue[0], queue[1]) }
@@ -44,7 +40,7 @@ test "following the advice solves a game of any size" {
 test "pairing those with the fewest wins, as the help page suggests, works too" {
   for seed in 0..40 {
     game =
-      played_out(dealt(seed, full_rounds), known => first_two_by(known, who => wins(known, who)))
+      played_out(dealt(seed, full_rounds), known => first_two_by(known, who => known.wins(who)))
     expect game.outcome() == :solved
   }
 }
@@ -53,7 +49,7 @@ test "a player who starts with the big names usually runs out of rematches" {
   var losses = 0
   for seed in 0..40 {
     game =
-      played_out(dealt(seed, full_rounds), known => first_two_by(known, who => -wins(known, who)))
+      played_out(dealt(seed, full_rounds), known => first_two_by(known, who => -known.wins(who)))
     if game.outcome() == :out_of_rematches { losses += 1 }
   }
 

@@ -18,6 +18,9 @@ pub data App {
   record_row: Size = 0,
   // Where each jump started, so that it can be retraced.
   trail: List<(Camera, Size)> = [],
+  // In the order that they were made.
+  marks: List<Contestant> = [],
+  shortlist_row: Size = 0,
 }
 
 pub fn App.new(draw_number: u32, rounds: Rounds = full_rounds) -> App {
@@ -60,4 +63,14 @@ pub fn App.visit(edit self, who: Contestant) {
 
 pub fn App.go_back(edit self) {
   if @trail.pop() is some(earlier) { (@camera, @record_row) = earlier }
+}
+
+// Those who are marked and have no place yet, with the contenders first.
+pub fn App.shortlist(self) -> List<Contestant> {
+  known = @game.known
+  @marks.filter(who => not known.podium.has(who)).sorted_by(who => not known.is_contender(who))
+}
+
+pub fn App.toggle_mark(edit self, who: Contestant) {
+  if @marks.has(who) { @marks.retain(marked => marked != who) } else { @marks.push(who) }
 }

@@ -1,5 +1,5 @@
 // Draws the bracket. A few rounds have names, and the earlier ones shrink away to their left.
-import extra/tui { Frame, Style }
+import extra/tui { Frame, Run, Style }
 import ./app { App }
 import ./bracket { Bracket }
 import ./camera { Layout, Slot, Viewport }
@@ -19,7 +19,7 @@ pub fn viewport(columns: Size, rows: Size) -> Viewport {
   }
 }
 
-pub fn draw(edit frame: Frame, app: App) {
+pub fn draw(edit frame: Frame, app: App, has_focus: Bool) {
   room = viewport(frame.columns, frame.rows)
   layout = app.camera.layout(app.bracket(), room)
   margin = max(frame.columns - locator_width - room.columns * column_width, 0)
@@ -31,14 +31,14 @@ pub fn draw(edit frame: Frame, app: App) {
     style = if round == app.camera.cursor.round { looks.strong } else { looks.faint }
     frame.put(left + 1, 0, heading(app.bracket(), round), style)
     for slot in layout.slots_in_view(round, room.rows) {
-      draw_name(edit body, app, slot, left, layout.row_of(slot))
+      draw_name(edit body, app, slot, left, layout.row_of(slot), has_focus)
       if round < app.bracket().rounds {
         draw_branch(edit body, app, layout, slot, left + column_width - 1)
       }
     }
   }
 
-  draw_locator(edit body, layout)
+  draw_locator(edit body, app, layout)
   frame.put_frame(0, heading_rows, body)
 }
 
@@ -58,10 +58,20 @@ fn line_style(app: App, slot: Slot) -> Style {
   if slot.holder(app.bracket()) == app.subject() { looks.accent } else { looks.faint }
 }
 
-fn draw_name(edit frame: Frame, app: App, slot: Slot, left: Int, row: Int) {
+fn draw_name(edit frame: Frame, app: App, slot: Slot, left: Int, row: Int, has_focus: Bool) {
   who = slot.holder(app.bracket())
   style = if who == app.subject() { looks.accent } else { looks.plain }
-  frame.put(left, row, " {app.name(who)} ", Style { ..style, reverse: slot == app.camera.cursor })
+  is_cursor = slot == app.camera.cursor
+  name = Run {
+    text: app.name(who),
+    style: Style {
+      ..style,
+      reverse: is_cursor and has_focus,
+      underline: is_cursor and not has_focus,
+    },
+  }
+
+  frame.put_row(left, row, [looks.badge(app, who), name])
   if slot.round < app.bracket().rounds {
     used = app.name(who).size + 2
     frame.put(left + used, row, "─".repeat(column_width - 1 - used), line_style(app, slot))
@@ -138,10 +148,18 @@ fn draw_margin(edit frame: Frame, layout: Layout, width: Size) {
 }
 
 // A strip at the right stands for the whole field, and is thick beside the part that's in view.
-fn draw_locator(edit frame: Frame, layout: Layout) {
+// It shows where the marked and the placed are.
+fn draw_locator(edit frame: Frame, app: App, layout: Layout) {
   first = layout.top * frame.rows / layout.height
   last = (layout.top + frame.rows - 1) * frame.rows / layout.height
   for row in 0..frame.rows {
     frame.put(frame.columns - 1, row, if first <= row <= last { "▒" } else { "·" }, looks.faint)
+  }
+
+  // Where several share a row, the most important is drawn last.
+  for who in reverse app.game.known.podium + app.shortlist() {
+    frame.put_row(frame.columns - 1, who * frame.rows / app.bracket().size(), [
+      looks.badge(app, who),
+    ])
   }
 }

@@ -146,6 +146,10 @@ pub fn Evidence.record_of(self, who: Contestant) -> List<Meeting> {
   record
 }
 
+pub fn Evidence.wins(self, who: Contestant) -> Size {
+  @record_of(who).count(meeting => meeting.has_won)
+}
+
 // Whether these strengths would have given every known result.
 pub spec fn Evidence.fits(self, strengths: [Int]) -> Bool {
   stronger_always_won(@bracket.defeats, strengths) and every rematch in @rematches {

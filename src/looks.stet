@@ -1,5 +1,7 @@
 // The colors and signs that all parts of the screen share.
-import extra/tui { Style }
+import extra/tui { Run, Style }
+import ./app { App }
+import ./bracket { Contestant }
 
 pub const plain = Style {}
 pub const strong = Style { bold: true }
@@ -8,3 +10,18 @@ pub const accent = Style { color: :cyan, bold: true }
 pub const gold = Style { color: :yellow, bold: true }
 pub const good = Style { color: :green, bold: true }
 pub const bad = Style { color: :red, bold: true }
+
+const medals = ["★", "²", "³", "⁴"]
+
+// The one character before a name: a place that's proved, or a mark, which is hollow if the
+// contestant is ruled out of the open place.
+pub fn badge(app: App, who: Contestant) -> Run {
+  known = app.game.known
+  if known.place_of(who) is some(place) { return Run { text: medals[place - 1], style: gold } }
+  if not app.marks.has(who) { return Run { text: " " } }
+  if known.is_contender(who) {
+    Run { text: "◆", style: good }
+  } else {
+    Run { text: "◇", style: faint }
+  }
+}

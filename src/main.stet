@@ -7,6 +7,7 @@ import screen_io { ScreenIo }
 import terminal
 import extra/term_ui as ui
 import ./app { App, random_draws }
+import ./looks
 import ./view
 
 // Find the true runners-up of a huge knockout tournament. Press ? in the game for the rules.
@@ -19,12 +20,17 @@ Options is cli.Cli
 // How long the program has to finish after a signal such as SIGTERM.
 const time_to_stop = 5s
 
+// Only the name that the keys would act on is highlighted.
+const theme = ui.Theme { inactive_selection: looks.plain }
+
 // Takes over the terminal, runs the view until it ends, and then puts the terminal back.
 fn run_on_screen(edit app: App) -> ui.Ending {
   (ending, received) = terminal.full_screen(time_to_stop, screen => with ScreenIo = screen.io() {
-    ui.run(edit app, (edit draft, edit provider) => with ui.View = edit provider {
-      view.show(edit draft)
-    })
+    ui.run(
+      edit app,
+      ui.Options { theme },
+      (edit draft, edit provider) => with ui.View = edit provider { view.show(edit draft) },
+    )
   })
 
   // If a signal stopped the program, it exits by that signal once main has returned.

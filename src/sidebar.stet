@@ -5,6 +5,7 @@ import ./app { App }
 import ./bracket { Contestant }
 import ./evidence { Meeting }
 import ./looks
+import ./names { max_name_size }
 import ./wording { ordinal }
 
 pub const width = 28
@@ -16,10 +17,17 @@ pub fn record_pane(edit app: App) {
   ui.panel(copy app.name(subject), height: :fill, () => {
     ui.styled_text([standing(app, subject)], wraps: false)
     app.record_row =
-      ui.list("record", record.size, app.record_row, row => { meeting_line(app, record[row]) })
+      ui.list("record", record.size, app.record_row, row => meeting_line(app, record[row]))
 
     opponent = record[app.record_row].opponent
-    if ui.is_pressed(:enter) { app.visit(opponent) }
+
+    // Here a mark also moves down a line, so that a whole record can be marked with one key.
+    if ui.is_pressed(:char(' '), help: "mark") {
+      app.toggle_mark(opponent)
+      app.record_row = min(app.record_row + 1, record.size - 1)
+    }
+
+    list_keys(edit app, opponent)
   })
 }
 
@@ -41,8 +49,60 @@ fn meeting_line(app: App, meeting: Meeting) {
       } else {
         Run { text: "lost to ", style: looks.bad }
       },
+      looks.badge(app, meeting.opponent),
       Run { text: app.name(meeting.opponent) },
     ],
     wraps: false,
   )
+}
+
+pub fn shortlist_pane(edit app: App) {
+  shortlist = app.shortlist()
+  ui.panel("Shortlist", height: :fill, () => {
+    if shortlist.is_empty() {
+      return ui.text("Press Space on a name to mark it.", style: looks.faint)
+    }
+
+    app.shortlist_row = ui.list(
+      "shortlist",
+      shortlist.size,
+      app.shortlist_row,
+      row => shortlist_line(app, shortlist[row]),
+    )
+    list_keys(edit app, shortlist[app.shortlist_row])
+  })
+}
+
+fn shortlist_line(app: App, who: Contestant) {
+  known = app.game.known
+  is_in = known.is_contender(who)
+  ui.styled_text(
+    [
+      looks.badge(app, who),
+      Run {
+        text: app.name(who).pad_end(max_name_size + 1),
+        style: if is_in { looks.plain } else { looks.faint },
+      },
+      Run {
+        text: if is_in {
+          known.wins(who).with_noun("win", "wins").pad_start(7)
+        } else {
+          "ruled out"
+        },
+        style: looks.faint,
+      },
+    ],
+    wraps: false,
+  )
+}
+
+fn list_keys(edit app: App, selected: Contestant) {
+  if ui.is_pressed(:enter) { app.visit(selected) }
+  if ui.is_pressed(:left) { ui.focus("bracket") }
+  contestant_keys(edit app, selected)
+}
+
+// The keys that act on the highlighted name, in whichever pane has the focus.
+pub fn contestant_keys(edit app: App, who: Contestant) {
+  if ui.is_pressed(:char(' '), help: "mark") { app.toggle_mark(who) }
 }

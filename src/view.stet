@@ -12,12 +12,16 @@ pub fn show(edit app: App) {
   header(app)
   ui.row(height: :fill, () => {
     bracket_pane(edit app)
-    ui.column(width: :fixed(sidebar.width), () => sidebar.record_pane(edit app))
+    ui.column(width: :fixed(sidebar.width), () => {
+      sidebar.record_pane(edit app)
+      sidebar.shortlist_pane(edit app)
+    })
   })
 
   for place, digit in "1234".char_list() {
     if app.game.known.podium.get(place) is some(who) and ui.is_pressed(:char(digit)) {
       app.visit(who)
+      ui.focus("record")
     }
   }
 
@@ -35,11 +39,23 @@ fn header(app: App) {
 }
 
 fn bracket_pane(edit app: App) {
-  ui.control("bracket", width: :fill, height: :fill, _ => ui.with_size((columns, rows) => {
-    camera_keys(edit app, chart.viewport(columns, rows))
-    if ui.is_pressed(:enter) { ui.focus("record") }
-    ui.canvas((edit frame) => chart.draw(edit frame, app))
-  }))
+  ui.with_size((columns, rows) => {
+    viewport = chart.viewport(columns, rows)
+
+    // These are outside the control, so that they work from the other panes too.
+    if ui.is_pressed(:char('+')) or ui.is_pressed(:char('=')) {
+      app.move_camera(viewport, :zoom_out(-1))
+    }
+
+    if ui.is_pressed(:char('-')) { app.move_camera(viewport, :zoom_out(1)) }
+
+    ui.control("bracket", width: :fill, height: :fill, has_focus => {
+      camera_keys(edit app, viewport)
+      if ui.is_pressed(:enter) { ui.focus("record") }
+      sidebar.contestant_keys(edit app, app.subject())
+      ui.canvas((edit frame) => chart.draw(edit frame, app, has_focus))
+    })
+  })
 }
 
 fn camera_keys(edit app: App, viewport: Viewport) {
@@ -55,9 +71,6 @@ fn camera_keys(edit app: App, viewport: Viewport) {
     (:end, :pan(whole)),
     (:left, :step(-1)),
     (:right, :step(1)),
-    (:char('+'), :zoom_out(-1)),
-    (:char('='), :zoom_out(-1)),
-    (:char('-'), :zoom_out(1)),
   ]
 
   for (key, move) in moves {

@@ -23,7 +23,7 @@ test "the game opens on the last rounds, and can be zoomed and panned to the las
   var player = Player.new(14)
   opening = player.press("")
   expect opening.contains("16,384 entrants") and opening.contains("Champion")
-  expect opening.contains("├ {player.app.name(player.app.bracket().champion)}")
+  expect opening.contains("├★{player.app.name(player.app.bracket().champion)}")
 
   bottom = player.press("+".repeat(14) + left + left + end + down)
   expect bottom.contains("Round 1 ") and bottom.contains("16,384 {player.app.name(16_383)}")
@@ -55,4 +55,18 @@ test "Enter follows a match to the opponent, and Backspace retraces it" {
   expect player.app.subject() == champion and player.app.record_row == 1
   _ = player.press("\r21")
   expect player.app.subject() == champion
+}
+
+test "Space marks a name in any pane, and contenders head the shortlist" {
+  var player = Player.new(4)
+  victims = player.app.bracket().victims(player.app.subject())
+  outsider = player.app.bracket().victims(victims[3])[0]
+  screen = player.press("1{end}\r\r{left} 1  ")
+  expect player.app.shortlist() == [victims[0], victims[1], outsider]
+  expect screen.contains("◆{player.app.name(victims[0])}")
+  expect screen.contains("◇{player.app.name(outsider).pad_end(12)} ruled out")
+
+  _ = player.press("\t{down} ")
+  expect player.app.shortlist() == [victims[0], outsider]
+  expect player.press("  ").contains("Press Space on a name")
 }
