@@ -3,11 +3,15 @@ import random
 import ./bracket { Bracket, Contestant, Rounds, full_rounds }
 import ./camera { Camera, Viewport }
 import ./draw
-import ./game { Game }
+import ./game { Game, Refusal }
 import ./names
+import ./wording
 
 // A random draw has a number below this, which is short enough to pass to a friend.
 pub const random_draws = 1_000_000
+
+pub type Tone = plain | good | bad
+pub data Notice { tone: Tone, text: Text }
 
 pub data App {
   draw_number: u32,
@@ -21,6 +25,9 @@ pub data App {
   // In the order that they were made.
   marks: List<Contestant> = [],
   shortlist_row: Size = 0,
+  // Who is waiting for an opponent in a rematch.
+  challenger: Contestant? = none,
+  notice: Notice = Notice { tone: :plain, text: wording.opening },
 }
 
 pub fn App.new(draw_number: u32, rounds: Rounds = full_rounds) -> App {
@@ -73,4 +80,40 @@ pub fn App.shortlist(self) -> List<Contestant> {
 
 pub fn App.toggle_mark(edit self, who: Contestant) {
   if @marks.has(who) { @marks.retain(marked => marked != who) } else { @marks.push(who) }
+}
+
+fn App.say(edit self, tone: Tone, take text: Text) { @notice = Notice { tone, text } }
+
+fn App.select_on_shortlist(edit self, who: Contestant) {
+  if @shortlist().find(who) is some(row) { @shortlist_row = row }
+}
+
+// The first contestant who's called waits at the table, and the second plays them.
+pub fn App.call_to_table(edit self, who: Contestant) {
+  challenger = @challenger.take() else {
+    if @game.is_over() { return @refuse(:game_over) }
+    if @game.known.podium.has(who) { return @refuse(:already_placed(who)) }
+    @challenger = who
+    return @say(:plain, "{@name(who)} is at the table. Press r on an opponent, or Esc to cancel.")
+  }
+
+  rematch = @game.rematch(challenger, who) catch refusal { return @refuse(refusal) }
+  @select_on_shortlist(rematch.winner)
+  @say(:good, wording.rematch(@names.value, @game.known, rematch))
+}
+
+pub fn App.cancel_rematch(edit self) {
+  if @challenger.take() is not none { @say(:plain, "The rematch is called off.") }
+}
+
+pub fn App.nominate(edit self, who: Contestant) {
+  @challenger = none
+  @game.award(who) catch refusal { return @refuse(refusal) }
+  @visit(who)
+  @shortlist_row = 0
+  @say(:good, wording.placing(@name(who), @game.known.podium.size))
+}
+
+fn App.refuse(edit self, refusal: Refusal) {
+  @say(:bad, wording.refusal(@names.value, @game.known, refusal))
 }

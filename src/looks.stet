@@ -1,6 +1,6 @@
 // The colors and signs that all parts of the screen share.
 import extra/tui { Run, Style }
-import ./app { App }
+import ./app { App, Tone }
 import ./bracket { Contestant }
 
 pub const plain = Style {}
@@ -11,13 +11,20 @@ pub const gold = Style { color: :yellow, bold: true }
 pub const good = Style { color: :green, bold: true }
 pub const bad = Style { color: :red, bold: true }
 
+pub table of_tone(tone: Tone) -> Style {
+  :plain => plain
+  :good  => good
+  :bad   => bad
+}
+
 const medals = ["★", "²", "³", "⁴"]
 
-// The one character before a name: a place that's proved, or a mark, which is hollow if the
-// contestant is ruled out of the open place.
+// The one character before a name: a place that's proved, a call to the table, or a mark, which is
+// hollow if the contestant is ruled out of the open place.
 pub fn badge(app: App, who: Contestant) -> Run {
   known = app.game.known
   if known.place_of(who) is some(place) { return Run { text: medals[place - 1], style: gold } }
+  if app.challenger == who { return Run { text: "»", style: bad } }
   if not app.marks.has(who) { return Run { text: " " } }
   if known.is_contender(who) {
     Run { text: "◆", style: good }

@@ -105,4 +105,10 @@ fn list_keys(edit app: App, selected: Contestant) {
 // The keys that act on the highlighted name, in whichever pane has the focus.
 pub fn contestant_keys(edit app: App, who: Contestant) {
   if ui.is_pressed(:char(' '), help: "mark") { app.toggle_mark(who) }
+  if ui.is_pressed(:char('r'), help: "rematch") { app.call_to_table(who) }
+  if ui.is_pressed(:char('p'), help: "place") {
+    open_place = app.game.known.open_place()
+    app.nominate(who)
+    if app.game.known.open_place() != open_place { ui.focus("record") }
+  }
 }

@@ -4,8 +4,10 @@ import extra/tui { Key }
 import ./app { App, CameraMove }
 import ./camera { Viewport }
 import ./chart
+import ./game { places }
 import ./looks
 import ./sidebar
+import ./wording { ordinal }
 
 // This runs again after every key, so the state changes only inside handlers.
 pub fn show(edit app: App) {
@@ -26,7 +28,12 @@ pub fn show(edit app: App) {
   }
 
   if ui.is_pressed(:backspace) { app.go_back() }
+  if ui.is_pressed(:escape) { app.cancel_rematch() }
   if ui.is_pressed(:char('q'), help: "quit") { ui.quit() }
+  ui.column(
+    height: :fixed(2),
+    () => ui.text(app.notice.text, style: looks.of_tone(app.notice.tone)),
+  )
   ui.key_help()
 }
 
@@ -35,7 +42,22 @@ fn header(app: App) {
     ui.label("WHO WAS REALLY SECOND", style: looks.gold)
     entrants = app.bracket().size().with_commas()
     ui.label("{entrants} entrants, draw {app.draw_number}", style: looks.faint, width: :fill)
+    ui.label("Rematches left: {app.game.rematches_left()}", style: looks.strong)
   })
+
+  ui.row(gap: 3, () => for place in 1..=places { podium_step(app, place) })
+}
+
+fn podium_step(app: App, place: Size) {
+  known = app.game.known
+  if known.podium.get(place - 1) is some(who) {
+    ui.label("{ordinal(place)} {app.name(who)}", style: looks.strong)
+  } else if place == known.open_place() {
+    contenders = known.contenders().size.with_noun("contender", "contenders")
+    ui.label("{ordinal(place)}: {contenders}", style: looks.good)
+  } else {
+    ui.label("{ordinal(place)} ?", style: looks.faint)
+  }
 }
 
 fn bracket_pane(edit app: App) {

@@ -1,8 +1,10 @@
 // A Session runs the view with no terminal.
 
+const up = "\x1b[A"
 const down = "\x1b[B"
 const left = "\x1b[D"
 const end = "\x1b[F"
+const escape = "\x1b"
 const backspace = "\x7f"
 
 type Player { app: App, session: ui.Session }
@@ -69,4 +71,32 @@ test "Space marks a name in any pane, and contenders head the shortlist" {
   _ = player.press("\t{down} ")
   expect player.app.shortlist() == [victims[0], outsider]
   expect player.press("  ").contains("Press Space on a name")
+}
+
+test "second place is proved from the shortlist" {
+  var player = Player.new(14)
+  marked = player.press("1" + " ".repeat(14) + "\t")
+  expect marked.contains("2nd: 14 contenders") and marked.contains("Rematches left: 39")
+  expect player.press("p").contains("The committee isn't convinced.")
+
+  // The winner stays selected, with the next contender just below.
+  proved = player.press("r{down}r".repeat(13))
+  expect proved.contains("2nd: 1 contender ") and proved.contains("Rematches left: 26")
+  second = player.app.shortlist()[0]
+  expect player.press("{down}p").contains("can't be 2nd")
+
+  placed = player.press("{up}p")
+  expect placed.contains("2nd {player.app.name(second)}") and placed.contains("Proved 2nd")
+  expect player.session.focused_name() == "record"
+}
+
+test "a rematch that's canceled or refused isn't spent" {
+  var player = Player.new(14)
+  expect player.press("r").contains("already has a place")
+  expect player.press("1{down}r").contains("is at the table")
+  expect player.press(escape).contains("called off")
+  expect player.press("rr").contains("takes two")
+  screen = player.press("r\rr")
+  expect screen.contains("The results already show") and screen.contains("Rematches left: 39")
+  expect player.app.challenger is none
 }

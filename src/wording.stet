@@ -1,4 +1,44 @@
 // How the game puts things into words.
+import ./evidence { Evidence, Rematch }
+import ./game { Refusal, places }
+
+pub const opening = "Silver went to the losing finalist. But who else lost only to the champion? Press 1 for the champion's record."
+
+const victories = [
+  "flattens", "outlasts", "overpowers", "wears down", "topples", "sees off", "pins",
+]
+
+// The verb goes by turns, so that it says nothing about how close their strengths are.
+pub fn rematch(names: [Text], known: Evidence, played: Rematch) -> Text {
+  verb = victories[known.rematches.size % victories.size]
+  is_upset = known.bracket.rounds_won(played.winner) < known.bracket.rounds_won(played.loser)
+  report = "{names[played.winner]} {verb} {names[played.loser]}{if is_upset { ", who went further in the tournament!" } else { "." }}"
+  if known.contenders().size > 1 { return report }
+  "{report} Just one contender for {ordinal(known.open_place())} is left: press p on that name."
+}
+
+pub fn placing(name: Str, place: Size) -> Text {
+  verdict = "The committee concedes that {name} was really {ordinal(place)}."
+  if place == places {
+    verdict
+  } else {
+    "{verdict} So who was {ordinal(place + 1)}? Look at whom {name} beat."
+  }
+}
+
+pub fn refusal(names: [Text], known: Evidence, reason: Refusal) -> Text {
+  place = ordinal(known.open_place())
+  match reason {
+    :game_over => "The inquiry is closed."
+    :same_contestant => "A rematch takes two. It's called off."
+    :already_placed(who) => "{names[who]} already has a place."
+    :already_known(foregone) => "The results already show that {names[foregone.winner]} is stronger than {names[foregone.loser]}. No rematch was spent."
+    :no_rematches_left => "There are no rematches left, but you can still claim {place}."
+    :ruled_out(who, winner) =>
+      "{names[who]} can't be {place}, having lost to {names[winner]}, who has no place yet."
+    :not_proved(rival) => "The committee isn't convinced. For all that the results show, {names[rival]} could be {place}."
+  }
+}
 
 pub fn ordinal(number: Size) -> Text {
   suffix = if 11 <= number % 100 <= 13 { "th" } else { suffix_after(number % 10) }
