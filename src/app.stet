@@ -7,11 +7,9 @@ import ./game { Game, Refusal }
 import ./names
 import ./wording
 
-// A random draw has a number below this, which is short enough to pass to a friend.
-pub const random_draws = 1_000_000
-
 pub type Tone = plain | good | bad
 pub data Notice { tone: Tone, text: Text }
+pub type Dialog = verdict | confirm_giving_up | confirm_quitting
 
 pub data App {
   draw_number: u32,
@@ -28,6 +26,7 @@ pub data App {
   // Who is waiting for an opponent in a rematch.
   challenger: Contestant? = none,
   notice: Notice = Notice { tone: :plain, text: wording.opening },
+  dialog: Dialog? = none,
 }
 
 pub fn App.new(draw_number: u32, rounds: Rounds = full_rounds) -> App {
@@ -100,6 +99,7 @@ pub fn App.call_to_table(edit self, who: Contestant) {
   rematch = @game.rematch(challenger, who) catch refusal { return @refuse(refusal) }
   @select_on_shortlist(rematch.winner)
   @say(:good, wording.rematch(@names.value, @game.known, rematch))
+  @announce_ending()
 }
 
 pub fn App.cancel_rematch(edit self) {
@@ -112,8 +112,28 @@ pub fn App.nominate(edit self, who: Contestant) {
   @visit(who)
   @shortlist_row = 0
   @say(:good, wording.placing(@name(who), @game.known.podium.size))
+  @announce_ending()
 }
 
 fn App.refuse(edit self, refusal: Refusal) {
   @say(:bad, wording.refusal(@names.value, @game.known, refusal))
 }
+
+pub fn App.give_up(edit self) {
+  @challenger = none
+  @game.give_up()
+  @announce_ending()
+}
+
+fn App.announce_ending(edit self) {
+  if not @game.is_over() { return }
+  @say(:plain, "The inquiry is closed. Each record now shows that contestant's true place.")
+  @dialog = :verdict
+}
+
+pub fn App.has_work_to_lose(self) -> Bool {
+  not @game.is_over() and (@marks.size > 0 or @game.known.rematches.size > 0)
+}
+
+// Draws with neighboring numbers have nothing in common. The last is followed by the first.
+pub fn App.start_next(edit self) { self = App.new(@draw_number +% 1, @bracket().rounds) }

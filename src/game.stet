@@ -148,3 +148,13 @@ pub fn Game.true_place(self, who: Contestant) -> Size? {
   own = @strengths.value[who]
   1 + @strengths.value.count(strength => strength > own)
 }
+
+// Who really took the places, whether or not they were proved. That's a secret too.
+pub fn Game.true_podium(self) -> List<Contestant>? {
+  claim (result is none) == not @is_over()
+
+  if not @is_over() { return none }
+  var field: List<Contestant> = List.filled_by(@known.size(), who => who)
+  field.sort_by_int(who => @strengths.value[who])
+  field.last_items(places).reversed()
+}

@@ -52,7 +52,9 @@ test "a place that the last rematch proved can still be claimed" {
 test "nothing more can be played once the truth is out" {
   var game = eight()
   for (a, b) in [(1, 3), (3, 6)] { _ = game.rematch(a, b) }
+  expect game.true_podium() is none
   game.give_up()
+  expect game.true_podium() == [2, 3, 1, 6]
   expect game.outcome() == :gave_up and game.true_place(3) == 2
   expect game.rematch(1, 6) fails :game_over
   expect game.award(3) fails :game_over

@@ -6,7 +6,7 @@ import io
 import screen_io { ScreenIo }
 import terminal
 import extra/term_ui as ui
-import ./app { App, random_draws }
+import ./app { App }
 import ./looks
 import ./view
 
@@ -16,6 +16,9 @@ data Options {
 }
 
 Options is cli.Cli
+
+// A random draw has a number below this, which is short enough to pass to a friend.
+const random_draws = 1_000_000
 
 // How long the program has to finish after a signal such as SIGTERM.
 const time_to_stop = 5s

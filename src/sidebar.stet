@@ -32,6 +32,10 @@ pub fn record_pane(edit app: App) {
 }
 
 fn standing(app: App, who: Contestant) -> Run {
+  if app.game.true_place(who) is some(place) {
+    return Run { text: "Really {ordinal(place)}", style: looks.gold }
+  }
+
   known = app.game.known
   best = ordinal(known.best_place(who))
   if known.podium.has(who) { return Run { text: "Proved {best}", style: looks.gold } }

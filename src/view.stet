@@ -4,6 +4,7 @@ import extra/tui { Key }
 import ./app { App, CameraMove }
 import ./camera { Viewport }
 import ./chart
+import ./dialogs
 import ./game { places }
 import ./looks
 import ./sidebar
@@ -20,6 +21,16 @@ pub fn show(edit app: App) {
     })
   })
 
+  common_keys(edit app)
+  ui.column(
+    height: :fixed(2),
+    () => ui.text(app.notice.text, style: looks.of_tone(app.notice.tone)),
+  )
+  ui.key_help()
+  if app.dialog is some(dialog) { dialogs.show(edit app, dialog) }
+}
+
+fn common_keys(edit app: App) {
   for place, digit in "1234".char_list() {
     if app.game.known.podium.get(place) is some(who) and ui.is_pressed(:char(digit)) {
       app.visit(who)
@@ -29,12 +40,16 @@ pub fn show(edit app: App) {
 
   if ui.is_pressed(:backspace) { app.go_back() }
   if ui.is_pressed(:escape) { app.cancel_rematch() }
-  if ui.is_pressed(:char('q'), help: "quit") { ui.quit() }
-  ui.column(
-    height: :fixed(2),
-    () => ui.text(app.notice.text, style: looks.of_tone(app.notice.tone)),
-  )
-  ui.key_help()
+  if app.game.is_over() {
+    if ui.is_pressed(:char('v'), help: "verdict") { app.dialog = :verdict }
+    if ui.is_pressed(:char('n'), help: "new") { app.start_next() }
+  } else {
+    if ui.is_pressed(:char('g')) { app.dialog = :confirm_giving_up }
+  }
+
+  if ui.is_pressed(:char('q'), help: "quit") {
+    if app.has_work_to_lose() { app.dialog = :confirm_quitting } else { ui.quit() }
+  }
 }
 
 fn header(app: App) {

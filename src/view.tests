@@ -3,6 +3,7 @@
 const up = "\x1b[A"
 const down = "\x1b[B"
 const left = "\x1b[D"
+const home = "\x1b[H"
 const end = "\x1b[F"
 const escape = "\x1b"
 const backspace = "\x7f"
@@ -99,4 +100,59 @@ test "a rematch that's canceled or refused isn't spent" {
   screen = player.press("r\rr")
   expect screen.contains("The results already show") and screen.contains("Rematches left: 39")
   expect player.app.challenger is none
+}
+
+// Marks the contenders in the record that's on the screen, and moves to the shortlist.
+fn Player.mark_contenders(edit self) {
+  for meeting in @app.game.known.record_of(@app.subject()) {
+    is_new = @app.game.known.is_contender(meeting.opponent) and not @app.marks.has(meeting.opponent)
+    _ = @press(if is_new { " " } else { down })
+  }
+
+  _ = @press("\t")
+}
+
+fn Player.call_from_shortlist(edit self, who: Int) {
+  row = @app.shortlist().find(who) else panic("they were marked")
+  _ = @press("{home}{down.repeat(row)}r")
+}
+
+test "a whole game is won with the keys, and the prizes are shown up" {
+  var player = Player.new(14), screen = player.press("1")
+  for _ in 0..3 {
+    player.mark_contenders()
+    loop {
+      known = player.app.game.known
+      [a, b, ..] = known.contenders().sorted_by(who => known.wins(who)) else break
+      player.call_from_shortlist(a)
+      player.call_from_shortlist(b)
+    }
+
+    expect not player.press("").contains("Really")
+    screen = player.press("p")
+  }
+
+  expect screen.contains("You proved it") and not screen.contains("not proved")
+  expect screen.contains("2nd    Dev Reddon    joint 4,097th, out in round 2")
+  expect screen.contains("Silver Clara Hawing  really 17th")
+    and screen.contains("15 places too high")
+  expect player.press("\r").contains("Really 4th")
+  expect player.press("vn").contains("draw 8") and player.app.marks.is_empty()
+}
+
+test "wasting the rematches ends the game" {
+  var player = Player.new(14)
+  _ = player.press(left.repeat(13) + home)
+  while not player.app.game.is_over() { _ = player.press("r{down}{down}r{down}{down}") }
+  screen = player.press("")
+  expect screen.contains("Out of rematches") and screen.count("not proved") == 3
+  expect screen.contains("39 of 39 rematches")
+}
+
+test "giving up and quitting a game in progress both ask first" {
+  var player = Player.new(4)
+  expect not player.press("1 gnqn").contains("Really") and not player.session.has_quit()
+  expect player.press("gy").contains("You gave up")
+  _ = player.press("q")
+  expect player.session.has_quit()
 }

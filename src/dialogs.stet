@@ -1,0 +1,109 @@
+// The boxes that open over the bracket.
+import extra/term_ui as ui
+import ./app { App, Dialog }
+import ./bracket { Contestant }
+import ./game { Outcome }
+import ./looks
+import ./names { max_name_size }
+import ./prizes
+import ./wording { ordinal }
+
+const wide = 78
+
+pub fn show(edit app: App, dialog: Dialog) {
+  match dialog {
+    :verdict => verdict(edit app)
+    :confirm_giving_up => if is_confirmed(edit app, "Give up, and see the answer?") {
+      app.give_up()
+    }
+    :confirm_quitting => if is_confirmed(edit app, "Quit? This game won't be saved.") { ui.quit() }
+  }
+}
+
+fn is_confirmed(edit app: App, question: Str) -> Bool {
+  var is_yes = false
+  ui.dialog("confirm", question, () => {
+    is_yes = ui.is_pressed(:char('y'), help: "yes")
+    if ui.is_pressed(:char('n'), help: "no") or ui.is_pressed(:escape) { app.dialog = none }
+    ui.key_help()
+  })
+
+  is_yes
+}
+
+table verdict_title(outcome: Outcome) -> Str {
+  :solved           => "You proved it"
+  :out_of_rematches => "Out of rematches"
+  :gave_up          => "You gave up"
+}
+
+fn verdict(edit app: App) {
+  outcome = app.game.outcome() else panic("the verdict comes after the game")
+  true_podium = app.game.true_podium() else panic("the truth is out after the game")
+  ui.dialog(
+    "verdict",
+    verdict_title(outcome),
+    width: :fixed(wide),
+    () => ui.column(gap: 1, padding: (1, 0), () => {
+      ui.column(() => {
+        ui.label("The real order, and what they were given", style: looks.gold)
+        for ahead, who in true_podium { true_place_line(app, ahead + 1, who) }
+      })
+
+      ui.column(() => {
+        ui.label("The committee's prizes", style: looks.gold)
+        for who in prizes.medalists(app.bracket()) { medal_line(app, who) }
+      })
+
+      ui.text(score(app))
+      if ui.is_pressed(:enter, help: "explore the bracket") or ui.is_pressed(:escape) {
+        app.dialog = none
+      }
+
+      if ui.is_pressed(:char('n'), help: "new tournament") { app.start_next() }
+      if ui.is_pressed(:char('q'), help: "quit") { ui.quit() }
+      ui.key_help()
+    }),
+  )
+}
+
+fn true_place_line(app: App, place: Size, who: Contestant) {
+  standing = prizes.official_standing(app.bracket(), who)
+  exit_round = app.bracket().rounds_won(who) + 1
+  given: Text = if standing.medal() is some(medal) {
+    medal
+  } else {
+    "joint {ordinal(standing.first)}, out in round {exit_round}"
+  }
+
+  ui.row(() => {
+    ui.label(entry(app, ordinal(place), who, given))
+    if app.game.known.podium.has(who) {
+      ui.label("proved", style: looks.good)
+    } else {
+      ui.label("not proved", style: looks.bad)
+    }
+  })
+}
+
+fn medal_line(app: App, who: Contestant) {
+  standing = prizes.official_standing(app.bracket(), who)
+  medal = standing.medal() else panic("every semi-finalist has a medal")
+  true_place = app.game.true_place(who) else panic("the truth is out after the game")
+  error = standing.places_too_high(true_place)
+  ui.row(() => {
+    ui.label(entry(app, medal, who, "really {ordinal(true_place)}"))
+    if error == 0 { return ui.label("deserved", style: looks.good) }
+    direction = if error > 0 { "high" } else { "low" }
+    ui.label("{error.abs().with_noun("place", "places")} too {direction}", style: looks.bad)
+  })
+}
+
+fn entry(app: App, rank: Str, who: Contestant, detail: Str) -> Text {
+  "{rank.pad_end(7)}{app.name(who).pad_end(max_name_size + 2)}{detail.pad_end(31)}"
+}
+
+fn score(app: App) -> Text {
+  spent = app.game.known.rematches.size
+  "Draw {app.draw_number}: you used {spent} of {spent + app.game.rematches_left()} rematches."
+}

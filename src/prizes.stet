@@ -1,0 +1,40 @@
+// What the committee handed out, and how far off it was.
+import ./bracket { Bracket, Contestant }
+
+// The places that a contestant shares with all who went out in the same round.
+pub data Standing { first: Size, last: Size }
+
+pub fn official_standing(bracket: Bracket, who: Contestant) -> Standing {
+  last = bracket.survivors_of(bracket.rounds_won(who)).size
+  Standing { first: last / 2 + 1, last }
+}
+
+// Returns the four semi-finalists, with the best prize first.
+pub fn medalists(bracket: Bracket) -> List<Contestant> {
+  bracket.survivors_of(bracket.rounds - 2).sorted_by(who => official_standing(bracket, who).first)
+}
+
+pub fn Standing.medal(self) -> Str? {
+  match @first {
+    1 => "Gold"
+    2 => "Silver"
+    3 => "Bronze"
+    else => none
+  }
+}
+
+// This is negative for someone who deserved better.
+pub fn Standing.places_too_high(self, true_place: Size) -> Int {
+  true_place - true_place.clamp(@first, @last)
+}
+
+test "the losing semi-finalists share third and fourth" {
+  bracket = Bracket.play(3, [3, 5, 7, 6, 0, 1, 4, 2])
+  expect medalists(bracket) == [2, 6, 1, 5]
+  expect official_standing(bracket, 2) == Standing { first: 1, last: 1 }
+  expect official_standing(bracket, 6).medal() == "Silver"
+  expect official_standing(bracket, 3) == Standing { first: 5, last: 8 }
+
+  bronze = official_standing(bracket, 5)
+  expect [2, 3, 4, 7].map(place => bronze.places_too_high(place)) == [-1, 0, 0, 3]
+}
