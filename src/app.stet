@@ -1,9 +1,10 @@
 // The state of the interface, and what the player can do to it.
 import random
+import ./advice { Advice, advise }
 import ./bracket { Bracket, Contestant, Rounds, full_rounds }
 import ./camera { Camera, Viewport }
 import ./draw
-import ./game { Game, Refusal }
+import ./game { Game, Refusal, someone_contends }
 import ./names
 import ./wording
 
@@ -27,6 +28,8 @@ pub data App {
   challenger: Contestant? = none,
   notice: Notice = Notice { tone: :plain, text: wording.opening },
   dialog: Dialog? = none,
+  // The different hints that were given. Asking for the same one again is free.
+  hints: List<Advice> = [],
 }
 
 pub fn App.new(draw_number: u32, rounds: Rounds = full_rounds) -> App {
@@ -113,6 +116,24 @@ pub fn App.nominate(edit self, who: Contestant) {
   @shortlist_row = 0
   @say(:good, wording.placing(@name(who), @game.known.podium.size))
   @announce_ending()
+}
+
+// Says what a careful player would do next, and puts those concerned on the shortlist.
+pub fn App.give_hint(edit self) {
+  if @game.is_over() { return @refuse(:game_over) }
+
+  proof someone_contends(@game)
+  hint = advise(@game.known)
+  concerned: List<Contestant> = match hint {
+    :award(who) => [who]
+    :rematch(first, second) => [first, second]
+  }
+
+  for who in concerned { @marks.push_unique(who) }
+  @select_on_shortlist(concerned[0])
+  @challenger = none
+  @hints.push_unique(hint)
+  @say(:plain, wording.hint(@names.value, @game.known, hint))
 }
 
 fn App.refuse(edit self, refusal: Refusal) {

@@ -105,5 +105,6 @@ fn entry(app: App, rank: Str, who: Contestant, detail: Str) -> Text {
 
 fn score(app: App) -> Text {
   spent = app.game.known.rematches.size
-  "Draw {app.draw_number}: you used {spent} of {spent + app.game.rematches_left()} rematches."
+  hints = app.hints.size.with_noun("hint", "hints")
+  "Draw {app.draw_number}: you used {spent} of {spent + app.game.rematches_left()} rematches, and {hints}."
 }

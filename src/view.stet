@@ -44,6 +44,11 @@ fn common_keys(edit app: App) {
     if ui.is_pressed(:char('v'), help: "verdict") { app.dialog = :verdict }
     if ui.is_pressed(:char('n'), help: "new") { app.start_next() }
   } else {
+    if ui.is_pressed(:char('h')) {
+      app.give_hint()
+      ui.focus("shortlist")
+    }
+
     if ui.is_pressed(:char('g')) { app.dialog = :confirm_giving_up }
   }
 

@@ -156,3 +156,21 @@ test "giving up and quitting a game in progress both ask first" {
   _ = player.press("q")
   expect player.session.has_quit()
 }
+
+test "the hints alone lead to a win, and are counted" {
+  var player = Player.new(5)
+  while not player.app.game.is_over() {
+    expect player.press("hh").contains("Hint:") and player.session.focused_name() == "shortlist"
+    match player.app.hints.last() else panic("a hint was given") {
+      :award(_) => _ = player.press("p")
+      :rematch(_, second) => {
+        _ = player.press("r")
+        player.call_from_shortlist(second)
+      }
+    }
+  }
+
+  screen = player.press("")
+  expect screen.contains("You proved it")
+  expect screen.contains("and {player.app.game.known.rematches.size + 3} hints")
+}

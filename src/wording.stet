@@ -1,4 +1,5 @@
 // How the game puts things into words.
+import ./advice { Advice }
 import ./evidence { Evidence, Rematch }
 import ./game { Refusal, places }
 
@@ -23,6 +24,14 @@ pub fn placing(name: Str, place: Size) -> Text {
     verdict
   } else {
     "{verdict} So who was {ordinal(place + 1)}? Look at whom {name} beat."
+  }
+}
+
+pub fn hint(names: [Text], known: Evidence, advice: Advice) -> Text {
+  place = ordinal(known.open_place())
+  match advice {
+    :award(who) => "Hint: everyone but {names[who]} is ruled out of {place}. Press p on that name."
+    :rematch(first, second) => "Hint: rematch {names[first]} and {names[second]}. Either could be {place}, and it's safest to work up from the early rounds."
   }
 }
 
