@@ -10,7 +10,7 @@ import ./wording
 
 pub type Tone = plain | good | bad
 pub data Notice { tone: Tone, text: Text }
-pub type Dialog = verdict | confirm_giving_up | confirm_quitting
+pub type Dialog = help | verdict | confirm_giving_up | confirm_quitting
 
 pub data App {
   draw_number: u32,

@@ -1,8 +1,9 @@
 // The boxes that open over the bracket.
 import extra/term_ui as ui
+import extra/tui { Run }
 import ./app { App, Dialog }
 import ./bracket { Contestant }
-import ./game { Outcome }
+import ./game { Outcome, allowance }
 import ./looks
 import ./names { max_name_size }
 import ./prizes
@@ -12,12 +13,79 @@ const wide = 78
 
 pub fn show(edit app: App, dialog: Dialog) {
   match dialog {
+    :help => help(edit app)
     :verdict => verdict(edit app)
     :confirm_giving_up => if is_confirmed(edit app, "Give up, and see the answer?") {
       app.give_up()
     }
     :confirm_quitting => if is_confirmed(edit app, "Quit? This game won't be saved.") { ui.quit() }
   }
+}
+
+const moving_keys = [
+  ("arrows", "move, as do PgUp, PgDn"),
+  ("+ -", "zoom in and out"),
+  ("tab", "go to the next pane"),
+  ("enter", "follow a name"),
+  ("backspace", "go back"),
+  ("1 2 3 4", "go to a proved place"),
+]
+
+const playing_keys = [
+  ("space", "mark or unmark a name"),
+  ("r", "on two names: a rematch"),
+  ("p", "claim the next place"),
+  ("h", "take a hint"),
+  ("g", "give up"),
+  ("q", "quit"),
+]
+
+fn help(edit app: App) {
+  entrants = app.bracket().size().with_commas()
+  rematches = allowance(app.bracket().rounds)
+  ui.dialog("help", "Who was really second?", width: :fixed(wide), gap: 1, () => {
+    ui.text(
+      "{entrants} arm wrestlers fought a knockout, and silver went to the losing finalist. You "
+        + "suspect that someone better met the champion early. Prove who was really 2nd, then 3rd, "
+        + "then 4th, with only {rematches} rematches."
+    )
+    ui.text(
+      "The stronger always wins, so a loss to anyone who has no place yet rules a wrestler out of "
+        + "the next place. The committee accepts a name only when everyone else is ruled out."
+    )
+    ui.text(
+      "There are just enough rematches. Those whom the true second beats will be your suspects for "
+        + "third, so match the contenders with fewest wins first."
+    )
+    ui.row(() => {
+      key_list(moving_keys)
+      key_list(playing_keys)
+    })
+
+    ui.label("Press Enter to play.", style: looks.gold)
+    if ui.is_pressed(:enter) or ui.is_pressed(:escape) or ui.is_pressed(:char('?')) {
+      app.dialog = none
+    }
+
+    if ui.is_pressed(:char('q')) { ask_to_quit(edit app) }
+  })
+}
+
+fn key_list(keys: [(Str, Str)]) {
+  widest = keys.map(((key, _)) => key.size).max() else return
+  ui.column(
+    width: :fill,
+    () => for (key, meaning) in keys {
+      ui.styled_text(
+        [Run { text: key.pad_end(widest + 1), style: looks.accent }, Run { text: meaning }],
+        wraps: false,
+      )
+    },
+  )
+}
+
+pub fn ask_to_quit(edit app: App) {
+  if app.has_work_to_lose() { app.dialog = :confirm_quitting } else { ui.quit() }
 }
 
 fn is_confirmed(edit app: App, question: Str) -> Bool {

@@ -15,7 +15,7 @@ data Options {
   draw: u32?,  // play the tournament that has this number, and not a random one
 }
 
-Options is cli.Cli
+Options is cli.Cli { draw as "DRAW" }
 
 // A random draw has a number below this, which is short enough to pass to a friend.
 const random_draws = 1_000_000
@@ -44,6 +44,7 @@ fn run_on_screen(edit app: App) -> ui.Ending {
 fn main() -> u8 {
   options = cli.read<Options>("really-second") catch e { return cli.report(e) }
   var app = App.new(options.draw else u32(Random.below(random_draws)))
+  app.dialog = :help
   ending = run_on_screen(edit app) catch e {
     return io.report(1, "really-second: can't use the terminal: {e}")
   }

@@ -22,7 +22,7 @@ pub fn record_pane(edit app: App) {
     opponent = record[app.record_row].opponent
 
     // Here a mark also moves down a line, so that a whole record can be marked with one key.
-    if ui.is_pressed(:char(' '), help: "mark") {
+    if ui.is_pressed(:char(' ')) {
       app.toggle_mark(opponent)
       app.record_row = min(app.record_row + 1, record.size - 1)
     }
@@ -108,9 +108,9 @@ fn list_keys(edit app: App, selected: Contestant) {
 
 // The keys that act on the highlighted name, in whichever pane has the focus.
 pub fn contestant_keys(edit app: App, who: Contestant) {
-  if ui.is_pressed(:char(' '), help: "mark") { app.toggle_mark(who) }
-  if ui.is_pressed(:char('r'), help: "rematch") { app.call_to_table(who) }
-  if ui.is_pressed(:char('p'), help: "place") {
+  if ui.is_pressed(:char(' ')) { app.toggle_mark(who) }
+  if ui.is_pressed(:char('r')) { app.call_to_table(who) }
+  if ui.is_pressed(:char('p')) {
     open_place = app.game.known.open_place()
     app.nominate(who)
     if app.game.known.open_place() != open_place { ui.focus("record") }

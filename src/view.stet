@@ -1,6 +1,6 @@
 // What the screen shows, and what each key does.
 import extra/term_ui as ui
-import extra/tui { Key }
+import extra/tui { Key, Run }
 import ./app { App, CameraMove }
 import ./camera { Viewport }
 import ./chart
@@ -26,7 +26,7 @@ pub fn show(edit app: App) {
     height: :fixed(2),
     () => ui.text(app.notice.text, style: looks.of_tone(app.notice.tone)),
   )
-  ui.key_help()
+  if app.game.is_over() { key_line(keys_afterward) } else { key_line(keys_in_play) }
   if app.dialog is some(dialog) { dialogs.show(edit app, dialog) }
 }
 
@@ -41,8 +41,8 @@ fn common_keys(edit app: App) {
   if ui.is_pressed(:backspace) { app.go_back() }
   if ui.is_pressed(:escape) { app.cancel_rematch() }
   if app.game.is_over() {
-    if ui.is_pressed(:char('v'), help: "verdict") { app.dialog = :verdict }
-    if ui.is_pressed(:char('n'), help: "new") { app.start_next() }
+    if ui.is_pressed(:char('v')) { app.dialog = :verdict }
+    if ui.is_pressed(:char('n')) { app.start_next() }
   } else {
     if ui.is_pressed(:char('h')) {
       app.give_hint()
@@ -52,9 +52,38 @@ fn common_keys(edit app: App) {
     if ui.is_pressed(:char('g')) { app.dialog = :confirm_giving_up }
   }
 
-  if ui.is_pressed(:char('q'), help: "quit") {
-    if app.has_work_to_lose() { app.dialog = :confirm_quitting } else { ui.quit() }
+  if ui.is_pressed(:char('?')) { app.dialog = :help }
+  if ui.is_pressed(:char('q')) { dialogs.ask_to_quit(edit app) }
+}
+
+const keys_in_play = [
+  ("+-", "zoom"),
+  ("tab", "pane"),
+  ("enter", "follow"),
+  ("space", "mark"),
+  ("r", "rematch"),
+  ("p", "place"),
+  ("h", "hint"),
+  ("?", "help"),
+]
+
+const keys_afterward = [
+  ("+-", "zoom"),
+  ("tab", "pane"),
+  ("enter", "follow"),
+  ("v", "verdict"),
+  ("n", "new tournament"),
+  ("q", "quit"),
+]
+
+fn key_line(keys: [(Str, Str)]) {
+  var runs = List<Run>()
+  for (key, meaning) in keys {
+    runs.push(Run { text: key, style: looks.accent })
+    runs.push(Run { text: " {meaning}  ", style: looks.faint })
   }
+
+  ui.canvas(height: :fixed(1), (edit frame) => frame.put_row(0, 0, runs))
 }
 
 fn header(app: App) {

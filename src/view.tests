@@ -174,3 +174,11 @@ test "the hints alone lead to a win, and are counted" {
   expect screen.contains("You proved it")
   expect screen.contains("and {player.app.game.known.rematches.size + 3} hints")
 }
+
+test "the help page fits a small terminal, and takes the game's keys while it's open" {
+  var player = Player.new(14)
+  page = player.press("?h ")
+  expect page.contains("with only 39 rematches") and page.contains("Press Enter to play.")
+  expect not page.contains("…") and player.app.marks.is_empty()
+  expect not player.press("\r").contains("Press Enter to play.")
+}

@@ -25,13 +25,16 @@ fn main() {
     input_permit: exec.any_input(),
   }
 
-  // To pass arguments, write "{program} ARG" in place of `program`.
-  :started(child) = exec.start(program, options) else panic("it didn't start")
+  :started(child) = exec.start("{program} 7", options) else panic("it didn't start")
   terminal = Exec.stream(child, :input) else panic("it has no terminal")
   var screen = tui.Pane.new(80, 24, 0)
-  wait_for(terminal, edit screen, "Champion")
+  wait_for(terminal, edit screen, "16,384 arm wrestlers")
+  terminal.add("\r".bytes)
+  wait_for(terminal, edit screen, "★Edie Inkram")
   terminal.add("+".bytes)
   wait_for(terminal, edit screen, "Quarter-final")
+  terminal.add("gy".bytes)
+  wait_for(terminal, edit screen, "15 places too high")
   terminal.add("q".bytes)
 
   // Read to the end, since it can't end while the terminal's buffer is full.
