@@ -55,3 +55,15 @@ test "a player who starts with the big names usually runs out of rematches" {
 
   expect losses > 20
 }
+
+type SmallRounds = Int where 2 <= it <= 8
+
+test "pairing by fewest wins works however ties are broken" (seed: u32, rounds: SmallRounds) {
+  var rng = random.new(seed), tie_breaks = List.filled_by(256, at => at)
+  game = played_out(dealt(seed, rounds), known => {
+    rng.shuffle(edit tie_breaks)
+    first_two_by(known, who => 256 * known.wins(who) + tie_breaks[who])
+  })
+
+  expect game.outcome() == :solved
+}

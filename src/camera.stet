@@ -70,7 +70,7 @@ pub fn Camera.layout(self, bracket: Bracket, viewport: Viewport) -> Layout {
   var pitch = 2
   while 2 * pitch * names <= viewport.rows { pitch *= 2 }
 
-  whole = Layout { first_round, last_round, pitch, height: pitch * names + 1, top: 0 }
+  whole = Layout { first_round, last_round, pitch, height: pitch * names, top: 0 }
   overflow = whole.height - viewport.rows
   centered = whole.row_of(@cursor) - viewport.rows / 2
   Layout { ..whole, top: if overflow < 0 { overflow / 2 } else { centered.clamp(0, overflow) } }
@@ -87,7 +87,7 @@ pub fn Layout.row_of(self, slot: Slot) -> Int {
 // Returns the slots of this round whose branches reach into the first `rows` of the screen.
 pub fn Layout.slots_in_view(self, round: Size, rows: Size) -> List<Slot> {
   pitch = @pitch_of(round)
-  end = min(@top + rows, @height - 1).ceil_div(pitch)
+  end = min(@top + rows, @height).ceil_div(pitch)
   var slots = List<Slot>()
   for index in max(@top, 0) / pitch..end { slots.push(Slot { round, index }) }
   slots

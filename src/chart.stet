@@ -1,7 +1,7 @@
 // Draws the bracket. A few rounds have names, and the earlier ones shrink away to their left.
 import extra/tui { Frame, Run, Style }
 import ./app { App }
-import ./bracket { Bracket }
+import ./bracket { Bracket, Contestant }
 import ./camera { Layout, Slot, Viewport }
 import ./looks
 import ./names { max_name_size }
@@ -12,11 +12,13 @@ const least_margin = 6
 const heading_rows = 1
 const locator_width = 1
 
-pub fn viewport(columns: Size, rows: Size) -> Viewport {
-  Viewport {
-    columns: max((columns - least_margin - locator_width) / column_width, 1),
-    rows: max(rows - heading_rows, 0),
-  }
+// Another round is named only if the whole field would still fit the height when zoomed out.
+pub fn viewport(width: Size, height: Size) -> Viewport {
+  rows = max(height - heading_rows, 0)
+  most_across = (width - least_margin - locator_width) / column_width
+  var columns = 1
+  while columns < most_across and (2 << columns) <= rows { columns += 1 }
+  Viewport { columns, rows }
 }
 
 pub fn draw(edit frame: Frame, app: App, has_focus: Bool) {
@@ -25,6 +27,7 @@ pub fn draw(edit frame: Frame, app: App, has_focus: Bool) {
   margin = max(frame.columns - locator_width - room.columns * column_width, 0)
   var body = Frame.new((frame.columns, room.rows))
   draw_margin(edit body, layout, margin)
+  draw_badges_in_margin(edit body, app, layout, margin)
 
   for round in layout.first_round..=layout.last_round {
     left = margin + (round - layout.first_round) * column_width
@@ -94,19 +97,21 @@ fn draw_branch(edit frame: Frame, app: App, layout: Layout, slot: Slot, column: 
 // The bit for each dot of a Braille character, by its column and then its row.
 const braille_bits: [[u32; 4]; 2] = [[0x01, 0x02, 0x04, 0x40], [0x08, 0x10, 0x20, 0x80]]
 const blank_braille: u32 = 0x2800
-const dots_per_round = 2
+
+// A wide margin spreads its rounds out.
+fn cells_per_round(margin: Size) -> Int { max(margin / 10, 1) }
 
 // Returns one row of a picture, in dots, of the rounds that are too small to have names.
 fn earlier_rounds(layout: Layout, row: Int, width: Size) -> Text {
+  // The picture starts half a row down, so that each tree's root is level with its name.
+  top_dot = 4 * (layout.top + row) - 2
+  dots_per_round = 2 * cells_per_round(width)
   var line = ""
   for column in reverse 0..width {
     var code = blank_braille
     for across, bits in braille_bits {
       for down, bit in bits {
-        // The picture starts half a row down, so that each tree's root is level with its name.
-        if has_dot(layout, 2 * column + 1 - across, 4 * (layout.top + row) + down - 2) {
-          code |= bit
-        }
+        if has_dot(layout, 2 * column + 1 - across, top_dot + down, dots_per_round) { code |= bit }
       }
     }
 
@@ -117,9 +122,9 @@ fn earlier_rounds(layout: Layout, row: Int, width: Size) -> Text {
 }
 
 // `back` counts dots leftward from the names, and `down` from the top of the whole bracket.
-fn has_dot(layout: Layout, back: Int, down: Int) -> Bool {
+fn has_dot(layout: Layout, back: Int, down: Int, dots_per_round: Int) -> Bool {
   depth = back / dots_per_round
-  if depth >= layout.first_round or not 0 <= down < 4 * (layout.height - 1) { return false }
+  if depth >= layout.first_round or not 0 <= down < 4 * layout.height { return false }
 
   tree_height = 4 * layout.pitch
   match_height = tree_height >> depth
@@ -147,6 +152,20 @@ fn draw_margin(edit frame: Frame, layout: Layout, width: Size) {
   }
 }
 
+// The marked and the placed can be seen where they went out, even if that round has no names.
+fn draw_badges_in_margin(edit frame: Frame, app: App, layout: Layout, width: Size) {
+  for who in notables(app) {
+    rounds_back = layout.first_round - app.bracket().rounds_won(who)
+    if rounds_back <= 0 { continue }
+
+    row = who * layout.height / app.bracket().size() - layout.top
+    frame.put_row(width - rounds_back * cells_per_round(width), row, [looks.badge(app, who)])
+  }
+}
+
+// Those who have a badge. The most important are last, so that they're drawn on top.
+fn notables(app: App) -> List<Contestant> { (app.game.known.podium + app.shortlist()).reversed() }
+
 // A strip at the right stands for the whole field, and is thick beside the part that's in view.
 // It shows where the marked and the placed are.
 fn draw_locator(edit frame: Frame, app: App, layout: Layout) {
@@ -156,8 +175,7 @@ fn draw_locator(edit frame: Frame, app: App, layout: Layout) {
     frame.put(frame.columns - 1, row, if first <= row <= last { "▒" } else { "·" }, looks.faint)
   }
 
-  // Where several share a row, the most important is drawn last.
-  for who in reverse app.game.known.podium + app.shortlist() {
+  for who in notables(app) {
     frame.put_row(frame.columns - 1, who * frame.rows / app.bracket().size(), [
       looks.badge(app, who),
     ])

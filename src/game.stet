@@ -44,6 +44,7 @@ pub fn allowance(rounds: Rounds) -> Size { (places - 1) * (rounds - 1) }
 pub fn Game.new(rounds: Rounds, take strengths: List<Int>) -> Game {
   require strengths.size == field_size(rounds)
   proved require strengths.all_distinct(strength => strength)
+  claim result.strengths.value == old strengths and result.known.rematches.is_empty()
 
   known = Evidence.new(Bracket.play(rounds, strengths))
   spec unplaced = Evidence { ..known, podium: [] }
@@ -60,6 +61,15 @@ pub fn Game.rematches_left(self) -> Size {
 
 // Returns none while the game goes on. It does so after the last rematch if a place can be claimed.
 pub fn Game.outcome(self) -> Outcome? {
+  claim (result == :solved) == (@known.podium.size == 4)
+
+  // Nobody is stopped who still has a rematch, or a place that she could claim.
+  claim if result == :out_of_rematches {
+    @rematches_left() == 0 and every who: Contestant { not @known.rules_out_all_but(who) }
+  }
+
+  claim if result == :gave_up { @has_given_up }
+
   if @known.podium.size == places { return :solved }
   if @has_given_up { return :gave_up }
   if @rematches_left() == 0 and @known.contenders().size > 1 { return :out_of_rematches }

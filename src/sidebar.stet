@@ -78,26 +78,16 @@ pub fn shortlist_pane(edit app: App) {
 }
 
 fn shortlist_line(app: App, who: Contestant) {
-  known = app.game.known
-  is_in = known.is_contender(who)
-  ui.styled_text(
-    [
-      looks.badge(app, who),
-      Run {
-        text: app.name(who).pad_end(max_name_size + 1),
-        style: if is_in { looks.plain } else { looks.faint },
-      },
-      Run {
-        text: if is_in {
-          known.wins(who).with_noun("win", "wins").pad_start(7)
-        } else {
-          "ruled out"
-        },
-        style: looks.faint,
-      },
-    ],
-    wraps: false,
-  )
+  style = if app.game.known.is_contender(who) { looks.plain } else { looks.faint }
+  name = Run { text: app.name(who).pad_end(max_name_size + 1), style }
+  remark = Run { text: shortlist_remark(app, who), style: looks.faint }
+  ui.styled_text([looks.badge(app, who), name, remark], wraps: false)
+}
+
+fn shortlist_remark(app: App, who: Contestant) -> Text {
+  if app.game.true_place(who) is some(place) { return ordinal(place) }
+  if not app.game.known.is_contender(who) { return "ruled out" }
+  app.game.known.wins(who).with_noun("win", "wins")
 }
 
 fn list_keys(edit app: App, selected: Contestant) {

@@ -152,7 +152,9 @@ test "wasting the rematches ends the game" {
 test "giving up and quitting a game in progress both ask first" {
   var player = Player.new(4)
   expect not player.press("1 gnqn").contains("Really") and not player.session.has_quit()
+  expect player.press("").contains("0 wins")
   expect player.press("gy").contains("You gave up")
+  expect not player.press("\r").contains("0 wins")
   _ = player.press("q")
   expect player.session.has_quit()
 }
@@ -181,4 +183,13 @@ test "the help page fits a small terminal, and takes the game's keys while it's 
   expect page.contains("with only 39 rematches") and page.contains("Press Enter to play.")
   expect not page.contains("…") and player.app.marks.is_empty()
   expect not player.press("\r").contains("Press Enter to play.")
+}
+
+test "a large screen opens on the whole field, with marks among the rounds that have no names" {
+  var player = Player.new(14, (140, 38))
+  expect not player.press("").contains("·")
+
+  // The mark is in the record, the shortlist, the margin and the locator. In the locator, the star
+  // would cover anyone whom the champion beat before round 10.
+  expect player.press("1{down.repeat(9)} ").count("◆") == 4
 }
