@@ -25,11 +25,14 @@ pub fn play_carefully(rounds: Rounds, take strengths: List<Int>) -> Game {
     proof someone_contends(game)
     match advise(game.known) {
       :award(who) => {
+        // A lone contender can be placed, even if no rematch is left.
+        prove game.known.contends(who) and game.known.rules_out_all_but(who)
         game.award(who)
         proof award_stays_on_track(before, game.known, who)
       }
       :rematch(first, second) => {
-        prove game.rematches_left() > 0
+        // `first` is at an earlier stage than `second`, so the budget has room for their rematch.
+        prove game.rematches_left() > 0 and not game.is_over()
         played = game.rematch(first, second)
         proof rematch_stays_on_track(before, game.known, first, second, played)
       }

@@ -99,6 +99,12 @@ pub proof fn someone_contends(game: Game) {
 
 pub fn Game.rematch(edit self, a: Contestant, b: Contestant) -> Rematch {
   require a < @known.size() and b < @known.size()
+
+  // Two contenders can always meet while the allowance lasts.
+  claim if not (old self).is_over() and (old self).rematches_left() > 0 and a != b {
+    if (old @known).contends(a) and (old @known).contends(b) { succeeds }
+  }
+
   claim if fails { identical(self, old self) }
   claim @strengths == old @strengths and @has_given_up == old @has_given_up
   claim if succeeds {
