@@ -30,7 +30,6 @@ fn stages(defeats: [Defeat?], rematches: [Rematch]) -> List<Int> {
 
   var reached: List<Int> = defeats.map(defeat => defeat?.round else 0)
   for played, rematch in rematches {
-    invariant reached.size == defeats.size
     invariant every who, round in reached { round == stage(defeats, rematches[..played], who) }
 
     later = max(reached[rematch.winner], reached[rematch.loser])

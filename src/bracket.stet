@@ -77,12 +77,6 @@ fn play_round(
 
   var winners = List<Contestant>()
   for pair in 0..standing.size / 2 {
-    invariant winners.size == pair
-    invariant is_knockout(defeats, round) and stronger_always_won(defeats, strengths)
-    invariant every at, who in winners {
-      (who == standing[2 * at] or who == standing[2 * at + 1]) and defeats[who] is none
-    }
-
     invariant every at in 2 * pair..standing.size {
       defeats[standing[at]] is none and not defeats.has(Defeat { winner: standing[at], round })
     }
@@ -113,7 +107,6 @@ pub fn Bracket.play(rounds: Rounds, strengths: [Int]) -> Bracket {
   var survivors = List<List<Contestant>>()
   for played in 0..rounds {
     invariant standing.size == 1 << (rounds - played) and lists_the_unbeaten(standing, defeats)
-    invariant is_knockout(defeats, played) and stronger_always_won(defeats, strengths)
 
     winners = play_round(strengths, played + 1, standing, edit defeats)
     survivors.push(replace(edit standing, winners))

@@ -13,9 +13,7 @@ pub fn deal(edit rng: Rng, rounds: Rounds) -> List<Int> {
 
   size = field_size(rounds)
   var strengths = List.filled_by(size, strength => strength)
-  spec in_order = strengths
   rng.shuffle(edit strengths)
-  proof permutation_distinct(strengths, in_order, strength => strength)
 
   strongest = size - 1
   for behind in 1..=rng.between(0, min(most_unlucky_favorites, strongest)) {

@@ -109,16 +109,6 @@ proof fn starts_on_track(known: Evidence) {
       stage_of(known, who) == exit.round and known.has_beaten(exit.winner, who)
     }
   }
-
-  prove every who: Contestant {
-    if known.contends(who) {
-      known.bracket.defeats[who] is some(exit) and exit.winner == known.bracket.champion
-    }
-  }
-
-  prove contenders_differ(known)
-  prove victims_differ(known)
-  prove victims_trail(known)
 }
 
 proof fn award_stays_on_track(before: Evidence, after: Evidence, who: Contestant) {
@@ -127,8 +117,9 @@ proof fn award_stays_on_track(before: Evidence, after: Evidence, who: Contestant
   require after.podium == before.podium + [who]
   claim is_on_track(after)
 
-  prove before.contends(who)
   prove every other: Contestant { stage_of(after, other) == stage_of(before, other) }
+
+  // The new contenders all lost to `who`, and so are at different stages.
   prove every other: Contestant {
     if after.contends(other) { waits_for(before, other, who) }
   }
@@ -138,9 +129,6 @@ proof fn award_stays_on_track(before: Evidence, after: Evidence, who: Contestant
   }
 
   prove contenders_differ(after)
-  prove victims_differ(after)
-  prove victims_trail(after)
-  prove is_within_budget(after)
 }
 
 proof fn rematch_stays_on_track(
@@ -167,15 +155,11 @@ proof fn rematch_stays_on_track(
       == (waits_for(before, loser, winner) or played == Rematch { winner, loser })
   }
 
-  prove after.has_beaten(played.winner, played.loser)
   prove every who: Contestant {
     after.contends(who) == (before.contends(who) and who != played.loser)
   }
 
   prove is_earliest_contender(after, played.winner)
-  prove every who: Contestant {
-    if is_earliest_contender(before, who) { who == first }
-  }
 
   prove every loser: Contestant {
     if waits_for(before, loser, played.winner) {
@@ -186,7 +170,6 @@ proof fn rematch_stays_on_track(
   prove contenders_differ(after)
   prove victims_differ(after)
   prove victims_trail(after)
-  prove is_within_budget(after)
 }
 
 test "a careful player can need every one of the 39 rematches" {
