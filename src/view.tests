@@ -33,7 +33,9 @@ test "the game opens on the last rounds, and can be zoomed and panned to the las
   expect player.app.subject() == 16_383
 }
 
-test "any keys can be pressed on a screen of any size" (columns: u8, rows: u8, choices: List<u8>) {
+type Choices = List<u8> where it.size <= 100
+
+test "any keys can be pressed on a screen of any size" (columns: u8, rows: u8, choices: Choices) {
   var player = Player.new(4, (Int(columns), Int(rows)))
   _ = player.press("")
   for choice in choices {

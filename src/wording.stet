@@ -13,7 +13,8 @@ const victories = [
 pub fn rematch(names: [Text], known: Evidence, played: Rematch) -> Text {
   verb = victories[known.rematches.size % victories.size]
   is_upset = known.bracket.rounds_won(played.winner) < known.bracket.rounds_won(played.loser)
-  report = "{names[played.winner]} {verb} {names[played.loser]}{if is_upset { ", who went further in the tournament!" } else { "." }}"
+  ending = if is_upset { ", who went further in the tournament!" } else { "." }
+  report = "{names[played.winner]} {verb} {names[played.loser]}{ending}"
   if known.contenders().size > 1 { return report }
   "{report} Just one contender for {ordinal(known.open_place())} is left: press p on that name."
 }
