@@ -1,26 +1,4 @@
-// A Session runs the view with no terminal.
-
-const up = "\x1b[A"
-const down = "\x1b[B"
-const left = "\x1b[D"
-const home = "\x1b[H"
-const end = "\x1b[F"
-const escape = "\x1b"
-const backspace = "\x7f"
-
-type Player { app: App, session: ui.Session }
-
-fn Player.new(rounds: Int, size: (Int, Int) = (80, 24)) -> Player {
-  Player { app: App.new(7, rounds), session: ui.Session.new(size) }
-}
-
-// Returns the text on the screen after these keys are typed.
-fn Player.press(edit self, keys: Str) -> Text {
-  @session.send_keys(keys, uses_alt: false)
-  edit app = @app
-  frame = @session.render((edit provider) => with ui.View = edit provider { show(edit app) })
-  frame.text()
-}
+import ./player { Player, backspace, down, end, escape, home, left, up }
 
 test "the game opens on the last rounds, and can be zoomed and panned to the last entrant" {
   var player = Player.new(14)

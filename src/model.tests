@@ -1,0 +1,134 @@
+// A slow, plain model of a game, to compare the screen with. It's worked out from the strengths
+// alone, and must not call the rules that it checks.
+import random { Rng }
+import ./draw
+
+// A rematch has no round.
+pub data Match { winner: Int, loser: Int, round: Int? }
+
+pub data Model {
+  strengths: List<Int>,
+  matches: List<Match>,
+  podium: List<Int>,
+  rematches_left: Int,
+}
+
+pub fn Model.new(take strengths: List<Int>) -> Model {
+  var model = Model { strengths, matches: [], podium: [], rematches_left: 0 }
+  var standing = List.filled_by(model.strengths.size, who => who), round = 0
+  while standing.size > 1 {
+    round += 1
+    played = standing.chunks(2).map(pair => model.decide(pair[0], pair[1], round))
+    standing = played.map(each => each.winner)
+    model.matches.append(played)
+  }
+
+  Model { ..model, podium: standing, rematches_left: 3 * (round - 1) }
+}
+
+// The game that the program deals for this number.
+pub fn Model.of_draw(draw_number: u32, rounds: Int) -> Model {
+  var rng = random.new(draw_number)
+  Model.new(draw.deal(edit rng, rounds))
+}
+
+fn Model.decide(self, a: Int, b: Int, round: Int?) -> Match {
+  if @strengths[a] > @strengths[b] { return Match { winner: a, loser: b, round } }
+  Match { winner: b, loser: a, round }
+}
+
+pub fn Model.rounds_won(self, who: Int) -> Int {
+  @matches.count(each => each.winner == who and each.round is not none)
+}
+
+// Those who have no place, and haven't lost to anyone who has none.
+pub fn Model.contenders(self) -> List<Int> {
+  var is_out = List.filled(@strengths.size, false)
+  for who in @podium { is_out[who] = true }
+  for each in @matches {
+    if not @podium.has(each.winner) { is_out[each.loser] = true }
+  }
+
+  List.filled_by(is_out.size, who => who).filter(who => not is_out[who])
+}
+
+// All who have a place, and all from whom a chain of wins leads down to `who`.
+pub fn Model.betters(self, who: Int) -> Set<Int> {
+  var betters = Set.of(@podium)
+  loop {
+    count = betters.size
+    for each in @matches {
+      if each.loser == who or betters.has(each.loser) { betters.add(each.winner) }
+    }
+
+    if betters.size == count { return betters }
+  }
+}
+
+pub fn Model.is_over(self) -> Bool {
+  @podium.size == 4 or (@rematches_left == 0 and @contenders().size > 1)
+}
+
+pub type Move = rematch(Int, Int) | nominate(Int)
+
+pub type Ruling =
+  | played(Match)
+  | placed(Int)
+  | same_contestant
+  | has_a_place(Int)
+  | foregone(stronger: Int, weaker: Int)
+  | no_rematches_left
+  | ruled_out(who: Int, beaten_by: Int)
+  | not_proved(rivals: List<Int>)
+
+pub fn Model.play(edit self, move: Move) -> Ruling {
+  match move {
+    :rematch(a, b) => @rematch(a, b)
+    :nominate(who) => @nominate(who)
+  }
+}
+
+fn Model.rematch(edit self, a: Int, b: Int) -> Ruling {
+  if @podium.has(a) { return :has_a_place(a) }
+  if @podium.has(b) { return :has_a_place(b) }
+  if a == b { return :same_contestant }
+
+  played = @decide(a, b, none)
+  if @betters(played.loser).has(played.winner) { return :foregone(played.winner, played.loser) }
+  if @rematches_left == 0 { return :no_rematches_left }
+  @rematches_left -= 1
+  @matches.push(played)
+  :played(played)
+}
+
+fn Model.nominate(edit self, who: Int) -> Ruling {
+  if @podium.has(who) { return :has_a_place(who) }
+  if @matches.first_where(each => each.loser == who and not @podium.has(each.winner))
+      is some(loss) {
+    return :ruled_out(who, loss.winner)
+  }
+
+  rivals = @contenders().filter(other => other != who)
+  if not rivals.is_empty() { return :not_proved(rivals) }
+  @podium.push(who)
+  :placed(who)
+}
+
+// Picks mostly contenders, so that games get somewhere, but also their opponents and anyone at all.
+pub fn Model.random_move(self, edit rng: Rng) -> Move {
+  contenders = @contenders()
+  first = contenders[rng.below(contenders.size)]
+  own = @matches.filter(each => each.winner == first or each.loser == first)
+  met = own[rng.below(own.size)]
+  other = match rng.below(6) {
+    0 => rng.below(@strengths.size)
+    1 => if met.winner == first { met.loser } else { met.winner }
+    else => contenders[rng.below(contenders.size)]
+  }
+
+  match rng.below(5) {
+    0 => :nominate(other)
+    1 | 2 => :rematch(other, first)
+    else => :rematch(first, other)
+  }
+}

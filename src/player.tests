@@ -1,0 +1,66 @@
+// A player for the tests of the screen. A Session runs the view with no terminal.
+import extra/term_ui as ui
+import extra/tui { Frame }
+import ./app { App }
+import ./game { Game }
+import ./model { Move }
+import ./view
+
+pub const up = "\x1b[A"
+pub const down = "\x1b[B"
+pub const left = "\x1b[D"
+pub const home = "\x1b[H"
+pub const end = "\x1b[F"
+pub const escape = "\x1b"
+pub const backspace = "\x7f"
+
+pub data Player { app: App, session: ui.Session, frame: Frame }
+
+pub fn Player.new(rounds: Int, size: (Int, Int) = (80, 24), draw_number: u32 = 7) -> Player {
+  Player {
+    app: App.new(draw_number, rounds),
+    session: ui.Session.new(size),
+    frame: Frame.new(size),
+  }
+}
+
+// Starts the game again, with the same names and these strengths.
+pub fn Player.redeal(edit self, strengths: [Int]) {
+  @app.game = Game.new(@app.bracket().rounds, strengths)
+  @go_to(@app.bracket().champion)
+}
+
+// Returns the text on the screen after these keys are typed.
+pub fn Player.press(edit self, keys: Str) -> Text {
+  @session.send_keys(keys, uses_alt: false)
+  edit app = @app
+  @frame = @session.render((edit provider) => with ui.View = edit provider { view.show(edit app) })
+  @frame.text()
+}
+
+// Puts the bracket's cursor on `who`, and gives it the focus.
+pub fn Player.go_to(edit self, who: Int) {
+  @app.visit(who)
+  _ = @press(left)
+}
+
+pub fn Player.press_on(edit self, who: Int, key: Str) {
+  @go_to(who)
+  _ = @press(key)
+}
+
+pub fn Player.play(edit self, move: Move) {
+  match move {
+    :nominate(who) => @press_on(who, "p")
+    :rematch(a, b) => {
+      @press_on(a, "r")
+      if @app.challenger is not none { @press_on(b, "r") }
+    }
+  }
+}
+
+// The message at the foot of the screen, with its two rows joined.
+pub fn Player.notice(self) -> Text {
+  screen = @frame.text()
+  screen.lines()[@frame.rows - 3..@frame.rows - 1].join(" ").trim()
+}
