@@ -37,6 +37,10 @@ fn Model.decide(self, a: Int, b: Int, round: Int?) -> Match {
   Match { winner: b, loser: a, round }
 }
 
+pub fn Model.true_place(self, who: Int) -> Int {
+  @strengths.count(strength => strength >= @strengths[who])
+}
+
 pub fn Model.rounds_won(self, who: Int) -> Int {
   @matches.count(each => each.winner == who and each.round is not none)
 }

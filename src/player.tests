@@ -64,3 +64,29 @@ pub fn Player.notice(self) -> Text {
   screen = @frame.text()
   screen.lines()[@frame.rows - 3..@frame.rows - 1].join(" ").trim()
 }
+
+// What a row of the screen has in these columns. No character there is wider than one.
+pub fn cells(row: Str, from: Int, to: Int) -> Text {
+  var text = ""
+  for column, cell in row.char_list() {
+    if from <= column < to { text.push_char(cell) }
+  }
+
+  text
+}
+
+// The lines of the box that has this title, with single spaces and no blank lines.
+pub fn Player.pane(self, title: Str) -> List<Text> {
+  screen = @frame.text()
+  (above, some(rest)) = screen.cut_text("╭ {title} ─") else panic("there's no {title} in {screen}")
+  from = above.cut_last('\n').1?.char_count() else panic("the header comes first")
+  width = title.size + 3 + rest.cut_text("╮").0.char_count()
+  var lines = List<Text>()
+  for row in rest.lines()[1..] {
+    if cells(row, from, from + 1) == "╰" { break }
+    line = cells(row, from + 1, from + 1 + width).replace("┃", "").words().list().join(" ")
+    if not line.is_empty() { lines.push(line) }
+  }
+
+  lines
+}

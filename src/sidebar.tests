@@ -1,0 +1,80 @@
+import random
+import ./model { Model }
+import ./player { Player }
+
+fn record_in(model: Model, names: [Text], who: Int) -> List<Text> {
+  model.matches.filter(each => each.winner == who or each.loser == who).map(each => {
+    occasion = if each.round is some(round) { "R{round}" } else { "re" }
+    (result, opponent) = if each.winner == who {
+      ("beat", each.loser)
+    } else {
+      ("lost to", each.winner)
+    }
+
+    badge = if model.podium.find(opponent) is some(ahead) {
+      ["★", "²", "³", "⁴"][ahead]
+    } else {
+      ""
+    }
+
+    "{occasion} {result} {badge}{names[opponent]}"
+  })
+}
+
+fn standing_in(model: Model, who: Int) -> Text {
+  if model.is_over() { return "Really {ordinal(model.true_place(who))}" }
+  if model.podium.find(who) is some(ahead) { return "Proved {ordinal(ahead + 1)}" }
+  best = ordinal(model.betters(who).size + 1)
+  if model.contenders().has(who) { "Could be {best}" } else { "At best {best}" }
+}
+
+fn check_record(edit player: Player, model: Model, who: Int) {
+  player.go_to(who)
+  expect player.pane(player.app.name(who))
+    == [standing_in(model, who)] + record_in(model, player.app.names.value, who)
+}
+
+// Makes random moves to the end of a game, and after each reads the records of those concerned.
+fn check_records(draw_number: u32, rounds: Int) {
+  // The screen is tall enough for the record of someone who plays every rematch.
+  var player = Player.new(rounds, (50, 8 * rounds + 6), draw_number)
+  var model = Model.of_draw(draw_number, rounds), rng = random.new(draw_number)
+  while not model.is_over() {
+    move = model.random_move(edit rng)
+    player.play(move)
+    _ = model.play(move)
+    if model.is_over() { _ = player.press("\r") }
+
+    check_record(edit player, model, rng.below(model.strengths.size))
+    match move {
+      :nominate(who) => check_record(edit player, model, who)
+      :rematch(a, b) => for who in [a, b] { check_record(edit player, model, who) }
+    }
+  }
+}
+
+test "a record tells the truth about every match" { check_records(u32(each(0..12)), each(2..=5)) }
+
+test "a record tells the truth at full size" { check_records(12, 14) }
+
+// The true order is 2, 3, 1, 6, 0, 7, 5, 4.
+test "the shortlist and the header follow the results" {
+  var player = Player.new(3)
+  player.redeal([3, 5, 7, 6, 0, 1, 4, 2])
+  name = copy player.app.names.value
+  _ = player.press("1   ")
+  player.play(:rematch(6, 1))
+  expect player.pane("Shortlist")
+    == ["◆{name[3]} 0 wins", "◆{name[1]} 2 wins", "◇{name[6]} ruled out"]
+  expect player.frame.text().contains("1st {name[2]}   2nd: 2 contenders   3rd ?   4th ?")
+
+  player.play(:rematch(3, 1))
+  player.play(:nominate(3))
+  player.play(:nominate(1))
+  expect player.pane("Shortlist") == ["◆{name[6]} 2 wins"]
+  expect player.frame.text().contains("2nd {name[3]}   3rd {name[1]}   4th: 2 contenders")
+
+  player.press_on(4, " ")
+  _ = player.press("gy\r")
+  expect player.pane("Shortlist") == ["◆{name[6]} 4th", "◇{name[4]} 8th"]
+}
