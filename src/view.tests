@@ -1,3 +1,4 @@
+import ./model { Move }
 import ./player { Player, backspace, down, end, escape, home, left, up }
 
 test "the game opens on the last rounds, and can be zoomed and panned to the last entrant" {
@@ -155,6 +156,66 @@ test "the hints alone lead to a win, and are counted" {
   screen = player.press("")
   expect screen.contains("You proved it")
   expect screen.contains("and {player.app.game.known.rematches.size + 3} hints")
+}
+
+// Moves down the focused list until this name is highlighted.
+fn Player.select_name(edit self, name: Str) {
+  _ = @press(home)
+  for _ in 0..50 {
+    if ui.highlighted_text(@frame).contains("{name} ") { return }
+    _ = @press(down)
+  }
+
+  panic("{name} isn't in the list")
+}
+
+// Asks for a hint and does what it says, going only by the names on the screen.
+fn Player.obey_hint(edit self) {
+  _ = @press("h")
+  hint = @notice()
+  if hint.strip_prefix("Hint: everyone but ") is some(rest) {
+    @select_name(rest.cut_text(" is ruled out of ").0)
+    _ = @press("p")
+  } else {
+    pair = hint.strip_prefix("Hint: rematch ") else panic("{hint} isn't a hint")
+    for name in pair.cut('.').0.split_text(" and ") {
+      @select_name(name)
+      _ = @press("r")
+    }
+  }
+}
+
+fn check_hints(draw_number: u32, rounds: Int) {
+  var player = Player.new(rounds, draw_number: draw_number)
+
+  // That's one move for each rematch in the allowance, and one for each place.
+  for _ in 0..3 * rounds {
+    if not player.press("").contains("You proved it") { player.obey_hint() }
+  }
+
+  expect player.frame.text().contains("You proved it")
+}
+
+test "a player who does what the hints say on the screen wins" {
+  check_hints(u32(each(0..4)), each(2, 3, 5, 8))
+}
+
+test "a player who does what the hints say on the screen wins at full size" {
+  check_hints(u32(each(7, 12)), 14)
+}
+
+test "a hint names the open place, and marks those whom it names" {
+  var player = Player.new(3)
+  player.redeal([3, 5, 7, 6, 0, 1, 4, 2])
+  name = copy player.app.names.value
+  _ = player.press("h")
+  expect player.notice().starts_with("Hint: rematch {name[3]} and {name[1]}. Either could be 2nd,")
+  expect player.app.marks == [3, 1] and player.frame.text().contains("Rematches left: 6")
+
+  for move in [Move.rematch(3, 1), :rematch(1, 6), :nominate(3)] { player.play(move) }
+  _ = player.press("h")
+  expect player.notice()
+    == "Hint: everyone but {name[1]} is ruled out of 3rd. Press p on that name."
 }
 
 test "the help page fits a small terminal, and takes the game's keys while it's open" {
