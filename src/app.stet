@@ -124,13 +124,14 @@ pub fn App.give_hint(edit self) {
 
   proof someone_contends(@game)
   hint = advise(@game.known)
-  concerned: List<Contestant> = match hint {
-    :award(who) => [who]
-    :rematch(first, second) => [first, second]
+  (first, last) = match hint {
+    :award(who) => (who, who)
+    :rematch(a, b) => (a, b)
   }
 
-  for who in concerned { @marks.push_unique(who) }
-  @select_on_shortlist(concerned[0])
+  @marks.push_unique(first)
+  @marks.push_unique(last)
+  @select_on_shortlist(first)
   @challenger = none
   @hints.push_unique(hint)
   @say(:plain, wording.hint(@names.value, @game.known, hint))

@@ -1,0 +1,50 @@
+// The proof that strengths stay hidden. Two games that the player can't tell apart, however their
+// strengths differ, still can't be told apart after any move, unless it ends them or is a rematch
+// that their strengths decide differently. Nothing calls these functions.
+import ./app { App }
+import ./bracket { Contestant }
+import ./game { Game }
+
+spec fn have_the_same_results(one: Game, other: Game) -> Bool {
+  identical(one.known, other.known) and one.has_given_up == other.has_given_up
+}
+
+// All but the strengths are the same, down to the message, the marks and the cursor.
+spec fn look_alike(one: App, other: App) -> Bool {
+  have_the_same_results(one.game, other.game) and identical(one, App { ..other, game: one.game })
+}
+
+// These are all the questions that the screen asks of the referee.
+pub proof fn answers_give_nothing_away(one: Game, other: Game, who: Contestant) {
+  require have_the_same_results(one, other)
+  claim one.outcome() == other.outcome() and one.rematches_left() == other.rematches_left()
+  claim one.is_over() == other.is_over()
+  claim if not one.is_over() {
+    one.true_place(who) == other.true_place(who) and one.true_podium() == other.true_podium()
+  }
+}
+
+pub fn nominating_gives_nothing_away(edit one: App, edit other: App, who: Contestant) {
+  proved require look_alike(one, other)
+  claim succeeds and look_alike(one, other)
+
+  one.nominate(who)
+  other.nominate(who)
+}
+
+pub fn a_hint_gives_nothing_away(edit one: App, edit other: App) {
+  proved require look_alike(one, other)
+  claim succeeds and look_alike(one, other)
+
+  one.give_hint()
+  other.give_hint()
+}
+
+pub fn a_rematch_tells_only_who_won(edit one: App, edit other: App, who: Contestant) {
+  proved require look_alike(one, other)
+  claim succeeds and one.game.known.rematches.size == other.game.known.rematches.size
+  claim if one.game.known.rematches == other.game.known.rematches { look_alike(one, other) }
+
+  one.call_to_table(who)
+  other.call_to_table(who)
+}
