@@ -136,3 +136,26 @@ pub fn Model.random_move(self, edit rng: Rng) -> Move {
     else => :rematch(first, other)
   }
 }
+
+// Returns other strengths, at random, that would have given all the same results.
+pub fn Model.other_strengths(self, edit rng: Rng) -> List<Int> {
+  size = @strengths.size
+  var victims = List.filled(size, List<Int>()), losses = List.filled(size, 0)
+  for each in @matches {
+    victims[each.winner].push(each.loser)
+    losses[each.loser] += 1
+  }
+
+  // From the top down, each strength goes to someone whose betters all have theirs.
+  var strengths = List.filled(size, 0), ready: List<Int> = [@podium[0]]
+  for strength in reverse 0..size {
+    who = ready.swap_remove(rng.below(ready.size))
+    strengths[who] = strength
+    for victim in victims[who] {
+      losses[victim] -= 1
+      if losses[victim] == 0 { ready.push(victim) }
+    }
+  }
+
+  strengths
+}

@@ -1,0 +1,104 @@
+// The proof stops at the interface's state. These tests go on to what's drawn, colors included.
+import random { Rng }
+import ./model { Model, Move }
+import ./player { Player }
+
+// Two players at games that have the same names and results, and different strengths.
+type Twins { one: Player, other: Player }
+
+fn Twins.can_be_told_apart(self) -> Bool {
+  @one.app.game.is_over() or @one.app.game.known.rematches != @other.app.game.known.rematches
+}
+
+fn Twins.expect_one_screen(self) {
+  expect @one.frame.text() == @other.frame.text()
+  expect @one.frame.runs() == @other.frame.runs()
+}
+
+// Plays up to `most_moves` in one game, and then the same moves in another that they also fit.
+fn Twins.after(most_moves: Int, rounds: Int, edit rng: Rng) -> Twins {
+  draw_number = u32(rng.below(1_000_000))
+  var model = Model.of_draw(draw_number, rounds), moves = List<Move>()
+  for _ in 0..most_moves {
+    move = model.random_move(edit rng)
+    var next = model
+    _ = next.play(move)
+    if next.is_over() { break }
+    model = next
+    moves.push(move)
+  }
+
+  var twins = Twins {
+    one: Player.new(rounds, draw_number: draw_number),
+    other: Player.new(rounds, draw_number: draw_number),
+  }
+
+  twins.one.redeal(model.strengths)
+  twins.other.redeal(model.other_strengths(edit rng))
+  twins.expect_one_screen()
+  for move in moves {
+    twins.one.play(move)
+    twins.other.play(move)
+    twins.expect_one_screen()
+  }
+
+  twins
+}
+
+fn Twins.press_on(edit self, who: Int, keys: Str) {
+  @one.press_on(who, keys)
+  @other.press_on(who, keys)
+  @expect_one_screen()
+}
+
+// Tries all that's free: a hint, and then a mark and a claim for each contender and someone else.
+fn Twins.probe(edit self, edit rng: Rng) {
+  known = copy @one.app.game.known
+  contenders = known.contenders()
+  @press_on(known.bracket.champion, "h")
+  for who in contenders + [rng.below(known.size())] {
+    @press_on(who, " ")
+    if contenders != [who] { @press_on(who, "p") }
+  }
+}
+
+// Presses any keys that the screen listens for, until there's a fair way to tell the games apart.
+fn Twins.wander(edit self, steps: Int, edit rng: Rng) {
+  for _ in 0..steps {
+    events = @one.session.active_events()
+    expect events == @other.session.active_events()
+    event = events[rng.below(events.size)]
+    @one.session.send_event(event)
+    @other.session.send_event(event)
+    _ = @one.press("")
+    _ = @other.press("")
+    if @can_be_told_apart() { return }
+    @expect_one_screen()
+  }
+}
+
+fn check_twins(seed: Int, rounds: Int, most_moves: Int) {
+  var rng = random.new(seed)
+  var twins = Twins.after(most_moves, rounds, edit rng)
+  twins.probe(edit rng)
+  twins.wander(60, edit rng)
+}
+
+test "two games with the same results have the same screens" {
+  check_twins(each(0..4), each(3, 4, 6), each(0, 5, 12, 25))
+}
+
+test "two games with the same results have the same screens at full size" {
+  check_twins(each(0..2), 14, each(0, 30, 55))
+}
+
+// Without this, the tests above could pass by comparing a game with itself.
+test "the other game seldom has the same true second" {
+  var rng = random.new(1), differences = 0
+  model = Model.of_draw(12, 8)
+  for _ in 0..20 {
+    if model.other_strengths(edit rng).find(254) != model.strengths.find(254) { differences += 1 }
+  }
+
+  expect differences > 10
+}
