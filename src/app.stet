@@ -120,6 +120,8 @@ pub fn App.nominate(edit self, who: Contestant) {
 
 // Says what a careful player would do next, and puts those concerned on the shortlist.
 pub fn App.give_hint(edit self) {
+  claim identical(@game, old @game)
+
   if @game.is_over() { return @refuse(:game_over) }
 
   proof someone_contends(@game)

@@ -28,6 +28,18 @@ pub type Game {
   claim is_the_true_top(@known.podium, @strengths.value)
   claim 1 <= @known.podium.size <= places and @known.podium[0] == @known.bracket.champion
   claim @known.rematches.size <= allowance(@known.bracket.rounds)
+  // No move changes a strength, or takes back a result, a place or a rematch that was spent.
+  claim every method {
+    @strengths == old @strengths
+      and @known.bracket == old @known.bracket
+      and (old @known.rematches).is_prefix_of(@known.rematches)
+      and (old @known.podium).is_prefix_of(@known.podium)
+  }
+
+  // Once the truth is out, play can't go on.
+  claim every method {
+    if (old self).is_over() { identical(self, old self) }
+  }
 
 // The podium is in order of strength, and everyone off it is weaker than everyone on it.
 spec fn is_the_true_top(podium: [Contestant], strengths: [Int]) -> Bool {
@@ -45,6 +57,7 @@ pub fn Game.new(rounds: Rounds, take strengths: List<Int>) -> Game {
   require strengths.size == field_size(rounds)
   proved require strengths.all_distinct(strength => strength)
   claim result.strengths.value == old strengths and result.known.rematches.is_empty()
+  claim result.known.podium.size == 1 and not result.is_over()
 
   known = Evidence.new(Bracket.play(rounds, strengths))
   spec unplaced = Evidence { ..known, podium: [] }
@@ -69,6 +82,13 @@ pub fn Game.outcome(self) -> Outcome? {
   }
 
   claim if result == :gave_up { @has_given_up }
+
+  // Nor is anyone left in a game where she has no move.
+  claim if result is none and @rematches_left() == 0 {
+    every a: Contestant, b: Contestant {
+      if @known.contends(a) and @known.contends(b) { a == b }
+    }
+  }
 
   if @known.podium.size == places { return :solved }
   if @has_given_up { return :gave_up }
@@ -133,6 +153,7 @@ pub fn Game.award(edit self, who: Contestant) {
   claim if fails { identical(self, old self) }
   claim @strengths == old @strengths
   claim if succeeds { @known.podium == old @known.podium + [who] }
+  claim @known.rematches == old @known.rematches and @has_given_up == old @has_given_up
 
   if @is_over() { fail Refusal.game_over }
   if @known.podium.has(who) { fail Refusal.already_placed(who) }
@@ -151,7 +172,7 @@ pub fn Game.award(edit self, who: Contestant) {
 }
 
 pub fn Game.give_up(edit self) {
-  claim @is_over() and @strengths == old @strengths
+  claim @is_over() and @strengths == old @strengths and identical(@known, old @known)
 
   if not @is_over() { @has_given_up = true }
 }
