@@ -4,6 +4,10 @@ import ./bracket { Bracket, Contestant, stronger_always_won }
 
 pub data Rematch { winner: Contestant, loser: Contestant }
 
+pub spec fn Rematch.is_between(self, a: Contestant, b: Contestant) -> Bool {
+  (@winner == a and @loser == b) or (@winner == b and @loser == a)
+}
+
 pub spec fn stay_in_field(rematches: [Rematch], size: Int) -> Bool {
   every rematch in rematches { rematch.winner < size and rematch.loser < size }
 }
@@ -79,6 +83,7 @@ pub fn Evidence.contenders(self) -> List<Contestant> {
 pub fn Evidence.ruled_out_by(self, who: Contestant) -> List<Contestant> {
   require who < @size()
   claim every winner in result { @has_beaten(winner, who) and not @podium.has(winner) }
+  claim if result.is_empty() and not @podium.has(who) { @contends(who) }
 
   var winners = List<Contestant>()
   if @bracket.defeats[who] is some(defeat) { winners.push(defeat.winner) }
@@ -92,11 +97,13 @@ pub fn Evidence.ruled_out_by(self, who: Contestant) -> List<Contestant> {
 // Returns those off the podium from whom a chain of wins leads down to `who`.
 pub fn Evidence.known_betters(self, who: Contestant) -> List<Contestant> {
   claim if @contends(who) { result.is_empty() }
+  claim every better in result { @shows_stronger(better, who) }
 
   var betters = @ruled_out_by(who)
   for searched in 0..@size() {
     invariant if @contends(who) { betters.is_empty() }
     invariant if stay_in_field(@rematches, @size()) { betters.all(better => better < @size()) }
+    invariant every better in betters { @shows_stronger(better, who) }
 
     next = betters.get(searched) else break
     for better in @ruled_out_by(next) { betters.push_unique(better) }
@@ -108,6 +115,9 @@ pub fn Evidence.known_betters(self, who: Contestant) -> List<Contestant> {
 // Returns how a rematch of two unplaced contestants would end, if a chain of wins already says.
 pub fn Evidence.foregone_result(self, a: Contestant, b: Contestant) -> Rematch? {
   claim if @contends(a) and @contends(b) { result is none }
+  claim if result is some(foregone) {
+    foregone.is_between(a, b) and @shows_stronger(foregone.winner, foregone.loser)
+  }
 
   if @known_betters(b).has(a) { return Rematch { winner: a, loser: b } }
   if @known_betters(a).has(b) { return Rematch { winner: b, loser: a } }
@@ -156,6 +166,15 @@ pub spec fn Evidence.fits(self, strengths: [Int]) -> Bool {
     rematch.winner < strengths.size
       and rematch.loser < strengths.size
       and strengths[rematch.winner] > strengths[rematch.loser]
+  }
+}
+
+// No strengths that fit the known results have it the other way around.
+pub spec fn Evidence.shows_stronger(self, winner: Contestant, loser: Contestant) -> Bool {
+  every strengths: List<Int> {
+    if @fits(strengths) {
+      winner < strengths.size and loser < strengths.size and strengths[winner] > strengths[loser]
+    }
   }
 }
 

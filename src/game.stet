@@ -117,6 +117,18 @@ pub proof fn someone_contends(game: Game) {
   the_best_is_a_contender(game.known, game.strengths.value, unplaced)
 }
 
+pub spec fn Game.is_true_of_rematch(self, reason: Refusal, a: Contestant, b: Contestant) -> Bool {
+  match reason {
+    :game_over => @is_over()
+    :same_contestant => a == b
+    :already_placed(who) => (who == a or who == b) and @known.podium.has(who)
+    :already_known(foregone) =>
+      foregone.is_between(a, b) and @known.shows_stronger(foregone.winner, foregone.loser)
+    :no_rematches_left => @rematches_left() == 0
+    :ruled_out(_, _) | :not_proved(_) => false
+  }
+}
+
 pub fn Game.rematch(edit self, a: Contestant, b: Contestant) -> Rematch {
   require a < @known.size() and b < @known.size()
 
@@ -126,6 +138,7 @@ pub fn Game.rematch(edit self, a: Contestant, b: Contestant) -> Rematch {
   }
 
   claim if fails { identical(self, old self) }
+  claim if fails Refusal(reason) { @is_true_of_rematch(reason, a, b) }
   claim @strengths == old @strengths and @has_given_up == old @has_given_up
   claim if succeeds {
     (result == Rematch { winner: a, loser: b } or result == Rematch { winner: b, loser: a })
@@ -146,11 +159,23 @@ pub fn Game.rematch(edit self, a: Contestant, b: Contestant) -> Rematch {
   Rematch { winner, loser }
 }
 
+pub spec fn Game.is_true_of_placing(self, reason: Refusal, nominee: Contestant) -> Bool {
+  match reason {
+    :game_over => @is_over()
+    :already_placed(who) => who == nominee and @known.podium.has(who)
+    :ruled_out(who, winner) =>
+      who == nominee and @known.has_beaten(winner, who) and not @known.podium.has(winner)
+    :not_proved(rival) => rival != nominee and @known.contends(rival) and @known.contends(nominee)
+    :same_contestant | :already_known(_) | :no_rematches_left => false
+  }
+}
+
 // Gives the open place to `who`, if the known results prove it.
 pub fn Game.award(edit self, who: Contestant) {
   require who < @known.size()
   claim succeeds == (not (old self).is_over() and (old @known).rules_out_all_but(who))
   claim if fails { identical(self, old self) }
+  claim if fails Refusal(reason) { @is_true_of_placing(reason, who) }
   claim @strengths == old @strengths
   claim if succeeds { @known.podium == old @known.podium + [who] }
   claim @known.rematches == old @known.rematches and @has_given_up == old @has_given_up
