@@ -188,6 +188,23 @@ pub proof fn the_best_is_a_contender(known: Evidence, strengths: [Int], who: Con
   prove known.contends(best)
 }
 
+pub spec fn Evidence.is_best_unplaced(self, strengths: [Int], who: Contestant) -> Bool {
+  who < strengths.size and not @podium.has(who) and every other in 0..strengths.size {
+    other == who or @podium.has(other) or strengths[other] < strengths[who]
+  }
+}
+
+pub proof fn the_last_one_left_is_the_best(known: Evidence, strengths: [Int], who: Contestant) {
+  require known.fits(strengths), who < known.size(), known.rules_out_all_but(who)
+  claim known.is_best_unplaced(strengths, who)
+
+  prove every other in 0..known.size() {
+    if not known.podium.has(other) { strengths[other] <= strengths[who] }
+  } by {
+    the_best_is_a_contender(known, strengths, other)
+  }
+}
+
 // The strongest of `who` and the unplaced among the first `count` contestants.
 spec fn strongest_unplaced(podium: [Contestant], strengths: [Int], who: Int, count: Int) -> Int {
   require 0 <= who < strengths.size, 0 <= count <= strengths.size, not podium.has(who)

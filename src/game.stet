@@ -1,6 +1,6 @@
 // The referee. It alone holds the strengths, and it decides rematches and placings.
 import ./bracket { Bracket, Contestant, Rounds, field_size, play_match }
-import ./evidence { Evidence, Rematch, the_best_is_a_contender }
+import ./evidence { Evidence, Rematch, the_best_is_a_contender, the_last_one_left_is_the_best }
 
 // The champion's place, and the three that the player has to establish.
 pub const places = 4
@@ -180,6 +180,13 @@ pub fn Game.award(edit self, who: Contestant) {
   claim if succeeds { @known.podium == old @known.podium + [who] }
   claim @known.rematches == old @known.rematches and @has_given_up == old @has_given_up
 
+  // Luck plays no part: the placing would be right for any strengths that fit the results.
+  claim if succeeds {
+    every strengths: List<Int> {
+      if (old @known).fits(strengths) { (old @known).is_best_unplaced(strengths, who) }
+    }
+  }
+
   if @is_over() { fail Refusal.game_over }
   if @known.podium.has(who) { fail Refusal.already_placed(who) }
   if @known.contenders().first_where(other => other != who) is some(rival) {
@@ -187,13 +194,34 @@ pub fn Game.award(edit self, who: Contestant) {
     fail Refusal.ruled_out(who, winner)
   }
 
-  prove every other in 0..@known.size() {
-    if not @known.podium.has(other) { @strengths.value[other] <= @strengths.value[who] }
+  proof the_last_one_left_is_the_best(@known, @strengths.value, who)
+  prove every strengths: List<Int> {
+    if @known.fits(strengths) { @known.is_best_unplaced(strengths, who) }
   } by {
-    the_best_is_a_contender(@known, @strengths.value, other)
+    the_last_one_left_is_the_best(@known, strengths, who)
   }
 
   @known.podium.push(who)
+}
+
+// Strengths that put `who` just below the podium, and keep everyone else in the same order.
+spec fn promoted(strengths: [Int], podium: [Contestant], who: Contestant) -> [Int] {
+  require podium.size >= 1, podium[podium.size - 1] < strengths.size
+
+  range_list(0, strengths.size).map(each => {
+    if podium.has(each) { return strengths[each] + 2 }
+    if each == who { strengths[podium[podium.size - 1]] + 1 } else { strengths[each] }
+  })
+}
+
+// No placing is refused for a rival who's really ruled out. For each contender, there are strengths
+// that give all the same results and places, and give that contender the open one.
+pub proof fn any_contender_could_be_next(game: Game, who: Contestant) {
+  require game.known.contends(who)
+
+  spec other = promoted(game.strengths.value, game.known.podium, who)
+  claim other.all_distinct(strength => strength) and game.known.fits(other)
+  claim is_the_true_top(game.known.podium + [who], other)
 }
 
 pub fn Game.give_up(edit self) {
