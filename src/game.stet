@@ -233,6 +233,9 @@ pub fn Game.give_up(edit self) {
 // Where `who` really stands in the whole field. It's a secret until the game is over.
 pub fn Game.true_place(self, who: Contestant) -> Size? {
   claim (result is none) == not @is_over()
+  claim if result is some(place) {
+    place == @strengths.value.count(each => each > @strengths.value[who]) + 1
+  }
 
   if not @is_over() { return none }
   own = @strengths.value[who]
@@ -242,6 +245,10 @@ pub fn Game.true_place(self, who: Contestant) -> Size? {
 // Who really took the places, whether or not they were proved. That's a secret too.
 pub fn Game.true_podium(self) -> List<Contestant>? {
   claim (result is none) == not @is_over()
+  claim if result is some(top) { top.size == 4 and is_the_true_top(top, @strengths.value) }
+
+  // The verdict never contradicts a placing that was accepted.
+  claim if result is some(top) { @known.podium.is_prefix_of(top) }
 
   if not @is_over() { return none }
   var field: List<Contestant> = List.filled_by(@known.size(), who => who)

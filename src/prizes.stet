@@ -25,6 +25,10 @@ pub fn Standing.medal(self) -> Str? {
 
 // This is negative for someone who deserved better.
 pub fn Standing.places_too_high(self, true_place: Size) -> Int {
+  claim (result == 0) == (@first <= true_place <= @last)
+  claim if true_place > @last { result == true_place - @last }
+  claim if true_place < @first { result == true_place - @first }
+
   true_place - true_place.clamp(@first, @last)
 }
 
