@@ -25,6 +25,23 @@ pub type Bracket {
   // The champion alone is unbeaten.
   claim every loser, defeat in @defeats { (defeat is none) == (loser == @champion) }
   claim is_knockout(@defeats, @rounds)
+  claim @survivors.size == @rounds + 1
+  claim every played in 0..@rounds { pairs_off(@survivors[played], played, @defeats) }
+
+// Whoever won the next round stood beside the one whom they knocked out in it.
+spec fn pairs_off(standing: [Contestant], played: Size, defeats: [Defeat?]) -> Bool {
+  every who in 0..defeats.size {
+    if not (defeats[who] is some(defeat) and defeat.round <= played + 1) {
+      standing.get(beside(who >> played)) is some(victim)
+        and victim < defeats.size
+        and defeats[victim] == Defeat { winner: who, round: played + 1 }
+    }
+  }
+}
+
+spec fn beside(at: Int) -> Int {
+  if at % 2 == 0 { at + 1 } else { at - 1 }
+}
 
 // Nobody plays on after losing, and nobody wins twice in one round.
 pub spec fn is_knockout(defeats: [Defeat?], rounds: Int) -> Bool {
@@ -74,6 +91,19 @@ fn play_round(
   proved require is_knockout(defeats, round - 1) and stronger_always_won(defeats, strengths)
   claim result.size == standing.size / 2 and lists_the_unbeaten(result, defeats)
   claim is_knockout(defeats, round) and stronger_always_won(defeats, strengths)
+  claim every who, earlier in old defeats {
+    if earlier is not none { defeats[who] == earlier }
+  }
+
+  claim every pair, winner in result {
+    (winner == standing[2 * pair] and defeats[standing[2 * pair + 1]] == Defeat { winner, round })
+      or (winner == standing[2 * pair + 1]
+        and defeats[standing[2 * pair]] == Defeat { winner, round })
+  }
+
+  claim every who, earlier in old defeats {
+    if earlier is none and defeats[who] is some(defeat) { defeat.round == round }
+  }
 
   var winners = List<Contestant>()
   for pair in 0..standing.size / 2 {
@@ -87,6 +117,20 @@ fn play_round(
 
     invariant every who in 0..defeats.size {
       if defeats[who] is none { standing.has(who) }
+    }
+
+    invariant every who, earlier in old defeats {
+      if earlier is not none {
+        defeats[who] == earlier
+      } else if defeats[who] is some(defeat) {
+        defeat.round == round
+      }
+    }
+
+    invariant every done, winner in winners {
+      (winner == standing[2 * done] and defeats[standing[2 * done + 1]] == Defeat { winner, round })
+        or (winner == standing[2 * done + 1]
+          and defeats[standing[2 * done]] == Defeat { winner, round })
     }
 
     (winner, loser) = play_match(strengths, standing[2 * pair], standing[2 * pair + 1])
@@ -107,8 +151,14 @@ pub fn Bracket.play(rounds: Rounds, strengths: [Int]) -> Bracket {
   var survivors = List<List<Contestant>>()
   for played in 0..rounds {
     invariant standing.size == 1 << (rounds - played) and lists_the_unbeaten(standing, defeats)
+    invariant every at, who in standing { who >> played == at }
+    invariant survivors.size == played
+    invariant every earlier in 0..played { pairs_off(survivors[earlier], earlier, defeats) }
 
     winners = play_round(strengths, played + 1, standing, edit defeats)
+    prove pairs_off(standing, played, defeats)
+    prove every at, who in winners { who >> played == 2 * at or who >> played == 2 * at + 1 }
+    prove every who in winners { who >> (played + 1) == (who >> played) / 2 }
     survivors.push(replace(edit standing, winners))
   }
 
@@ -126,5 +176,10 @@ pub fn Bracket.rounds_won(self, who: Contestant) -> Size {
 
 // Returns those whom `who` knocked out, from the first round on.
 pub fn Bracket.victims(self, who: Contestant) -> List<Contestant> {
+  claim result.size == @rounds_won(who)
+  claim every earlier, victim in result {
+    victim < @size() and @defeats[victim] == Defeat { winner: who, round: earlier + 1 }
+  }
+
   List.filled_by(@rounds_won(who), round => @survivors[round][(who >> round) ^ 1])
 }

@@ -1,6 +1,6 @@
 // All that the player knows, and what follows from it. There are no strengths here, so nothing
 // that's worked out from the Evidence can give one away.
-import ./bracket { Bracket, Contestant, stronger_always_won }
+import ./bracket { Bracket, Contestant, Defeat, stronger_always_won }
 
 pub data Rematch { winner: Contestant, loser: Contestant }
 
@@ -132,10 +132,27 @@ pub fn Evidence.best_place(self, who: Contestant) -> Size {
 // One line of a contestant's record. A rematch has no round.
 pub data Meeting { opponent: Contestant, has_won: Bool, round: Size? }
 
+pub spec fn Evidence.took_place(self, who: Contestant, meeting: Meeting) -> Bool {
+  (winner, loser) = if meeting.has_won { (who, meeting.opponent) } else { (meeting.opponent, who) }
+  round = meeting.round else return @rematches.has(Rematch { winner, loser })
+  loser < @bracket.defeats.size and @bracket.defeats[loser] == Defeat { winner, round }
+}
+
 // Returns all of a contestant's matches, in the order that they were played.
 pub fn Evidence.record_of(self, who: Contestant) -> List<Meeting> {
+  claim every meeting in result { @took_place(who, meeting) }
+  claim every meeting: Meeting {
+    if @took_place(who, meeting) { result.has(meeting) }
+  }
+
   var record = List<Meeting>()
   for earlier, opponent in @bracket.victims(who) {
+    invariant every loser, defeat in @bracket.defeats {
+      if defeat is some(exit) and exit.winner == who and exit.round <= earlier {
+        record.has(Meeting { opponent: loser, has_won: true, round: exit.round })
+      }
+    }
+
     record.push(Meeting { opponent, has_won: true, round: earlier + 1 })
   }
 
@@ -143,7 +160,20 @@ pub fn Evidence.record_of(self, who: Contestant) -> List<Meeting> {
     record.push(Meeting { opponent: defeat.winner, has_won: false, round: defeat.round })
   }
 
-  for rematch in @rematches {
+  for played, rematch in @rematches {
+    invariant every meeting: Meeting {
+      if meeting.round is not none and @took_place(who, meeting) { record.has(meeting) }
+    }
+
+    invariant every earlier in @rematches[..played] {
+      (if earlier.winner == who {
+        record.has(Meeting { opponent: earlier.loser, has_won: true, round: none })
+      })
+        and if earlier.loser == who {
+          record.has(Meeting { opponent: earlier.winner, has_won: false, round: none })
+        }
+    }
+
     if rematch.winner == who {
       record.push(Meeting { opponent: rematch.loser, has_won: true, round: none })
     }
