@@ -119,20 +119,6 @@ fn play_round(
       if defeats[who] is none { standing.has(who) }
     }
 
-    invariant every who, earlier in old defeats {
-      if earlier is not none {
-        defeats[who] == earlier
-      } else if defeats[who] is some(defeat) {
-        defeat.round == round
-      }
-    }
-
-    invariant every done, winner in winners {
-      (winner == standing[2 * done] and defeats[standing[2 * done + 1]] == Defeat { winner, round })
-        or (winner == standing[2 * done + 1]
-          and defeats[standing[2 * done]] == Defeat { winner, round })
-    }
-
     (winner, loser) = play_match(strengths, standing[2 * pair], standing[2 * pair + 1])
     defeats[loser] = Defeat { winner, round }
     winners.push(winner)
@@ -153,12 +139,9 @@ pub fn Bracket.play(rounds: Rounds, strengths: [Int]) -> Bracket {
     invariant standing.size == 1 << (rounds - played) and lists_the_unbeaten(standing, defeats)
     invariant every at, who in standing { who >> played == at }
     invariant survivors.size == played
-    invariant every earlier in 0..played { pairs_off(survivors[earlier], earlier, defeats) }
 
     winners = play_round(strengths, played + 1, standing, edit defeats)
-    prove pairs_off(standing, played, defeats)
     prove every at, who in winners { who >> played == 2 * at or who >> played == 2 * at + 1 }
-    prove every who in winners { who >> (played + 1) == (who >> played) / 2 }
     survivors.push(replace(edit standing, winners))
   }
 

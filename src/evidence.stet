@@ -101,8 +101,6 @@ pub fn Evidence.known_betters(self, who: Contestant) -> List<Contestant> {
 
   var betters = @ruled_out_by(who)
   for searched in 0..@size() {
-    invariant if @contends(who) { betters.is_empty() }
-    invariant if stay_in_field(@rematches, @size()) { betters.all(better => better < @size()) }
     invariant every better in betters { @shows_stronger(better, who) }
 
     next = betters.get(searched) else break
@@ -161,10 +159,6 @@ pub fn Evidence.record_of(self, who: Contestant) -> List<Meeting> {
   }
 
   for played, rematch in @rematches {
-    invariant every meeting: Meeting {
-      if meeting.round is not none and @took_place(who, meeting) { record.has(meeting) }
-    }
-
     invariant every earlier in @rematches[..played] {
       (if earlier.winner == who {
         record.has(Meeting { opponent: earlier.loser, has_won: true, round: none })

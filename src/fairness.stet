@@ -167,6 +167,7 @@ proof fn rematch_stays_on_track(
     }
   }
 
+  // Only `first` has changed stage, to that of `second`, and just one of the two still contends.
   prove contenders_differ(after)
   prove victims_differ(after)
   prove victims_trail(after)

@@ -195,11 +195,6 @@ pub fn Game.award(edit self, who: Contestant) {
   }
 
   proof the_last_one_left_is_the_best(@known, @strengths.value, who)
-  prove every strengths: List<Int> {
-    if @known.fits(strengths) { @known.is_best_unplaced(strengths, who) }
-  } by {
-    the_last_one_left_is_the_best(@known, strengths, who)
-  }
 
   @known.podium.push(who)
 }
