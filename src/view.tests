@@ -140,6 +140,23 @@ test "giving up and quitting a game in progress both ask first" {
   expect player.session.has_quit()
 }
 
+test "a game in progress is quit with y, from the bracket or the help page" {
+  var player = Player.new(4)
+  expect player.press("1 " + each("q", "?q")).contains("Quit?") and not player.session.has_quit()
+  _ = player.press("y")
+  expect player.session.has_quit()
+}
+
+test "n starts the next draw only after the game, and its truth is hidden again" {
+  var player = Player.new(4)
+  expect player.press("n").contains("draw 7")
+  expect player.press("gy\r").contains("Really 1st")
+  screen = player.press("n")
+  expect screen.contains("draw 8")
+    and screen.contains("Proved 1st")
+    and not screen.contains("Really")
+}
+
 test "the hints alone lead to a win, and are counted" {
   var player = Player.new(5)
   while not player.app.game.is_over() {
