@@ -57,18 +57,25 @@ To begin, press Enter to close the rules, `1` for the champion's record, and Spa
 
 ## What's proved
 For every draw:
-- The stronger contestant wins every match and rematch, and no move changes a strength.
-- While the game is on, a placing is accepted if and only if everyone else without a place has lost to someone without one. No accepted placing is wrong.
-- A player who follows the hints' advice from her first move is never refused, and proves all three places within the allowance. The advice is worked out from the known results alone.
-- Nobody gets more rematches than the allowance, and a refused move leaves the game as it was. A game isn't lost for want of rematches while one is left, or while a place could be claimed.
-- Asking for a true place or the true podium gets no answer until the game is over.
+- The stronger contestant wins every match and rematch. No move changes a strength or takes back a result, and none changes a game that's over.
+- While the game is on, a placing is accepted if and only if everyone else without a place has lost to someone without one. No accepted placing is wrong, and none is lucky: it would be right for any strengths that fit the known results. Each contender really could take the open place.
+- A player who follows the hints' advice from her first move is never refused, and proves all three places within the allowance.
+- Nobody gets more rematches than the allowance. A refused move or a hint leaves the game as it was, and a placing costs no rematch. A game is lost for want of rematches just when none is left and no place can be claimed.
+- The reason that the referee gives for a refusal is true, including who is already known to be stronger than whom.
+- A record holds all of a contestant's matches and no others, each with the right winner and round.
+- Claiming a place, taking a hint and calling a rematch give no strength away, beyond who won that rematch. Two games with the same known results get the same message, marks and cursor. Asking for a true place or the true podium gets no answer until the game is over.
+- After the game, the true places and the true podium follow the strengths, and the podium begins with the placings that were accepted.
+
+The proofs stop short of the screen. They cover what the rules answer, and not the words or the drawing. Secrecy is proved of a game that has been dealt, so it doesn't cover how the names and strengths are made from the draw's number. Anyone can learn the answer by giving up the same draw in another window. Only the careful player's game is proved never to panic: elsewhere, indexes and arithmetic that the compiler can't prove safe are checked at run time.
 
 ## What's only tested
+- That the screen tells the truth. Reports, refusals, records, "at best" places and the verdict are read from it and compared with a plain model, in small games and at full size. The drawn bracket is compared with 16 entrants, and the shortlist and the header with 8.
+- That a player who goes only by the names in the hints on the screen wins.
+- That two games with the same known results and different strengths draw the same screens, colors included, in small games and at full size.
 - That the allowance comes to 39, and that pairing by fewest wins is enough too.
-- That everyone shown as a contender really could take the place. This is compared with every possible order of eight contestants.
-- Records, "at best" places, and the refusal of a rematch whose result is already known.
-- The true places and the prizes in the verdict.
-- The names, the screen and the keys, including that they pass the right contestants to the rules.
+- That a rematch whose result is already known is always refused, and the order of a record's lines.
+- The official prizes. How many places too high or too low one was is proved, given the places that it stands for.
+- The names, the layout and the keys, including that they pass the right contestants to the rules.
 
 ## The code
-In src/, the rules are `bracket`, `evidence` (what the player knows) and `game` (the referee). `advice` is the careful player, and `fairness` proves that she always wins. `app` holds the interface's state, which `view`, `chart`, `sidebar` and `dialogs` draw.
+In src/, the rules are `bracket`, `evidence` (what the player knows) and `game` (the referee). `advice` is the careful player, and `fairness` proves that she always wins. `app` holds the interface's state, which `view`, `chart`, `sidebar` and `dialogs` draw, and `secrecy` proves that it gives no strength away. The tests of the screen share `player.tests`, which types and reads, and `model.tests`, the plain model.
