@@ -202,15 +202,18 @@ fn Player.obey_hint(edit self) {
   }
 }
 
-fn check_hints(draw_number: u32, rounds: Int) {
-  var player = Player.new(rounds, draw_number: draw_number)
-
+fn Player.expect_to_win_by_hints(edit self) {
   // That's one move for each rematch in the allowance, and one for each place.
-  for _ in 0..3 * rounds {
-    if not player.press("").contains("You proved it") { player.obey_hint() }
+  for _ in 0..3 * @app.bracket().rounds {
+    if not @app.game.is_over() { @obey_hint() }
   }
 
-  expect player.frame.text().contains("You proved it")
+  expect @frame.text().contains("You proved it")
+}
+
+fn check_hints(draw_number: u32, rounds: Int) {
+  var player = Player.new(rounds, draw_number: draw_number)
+  player.expect_to_win_by_hints()
 }
 
 test "a player who does what the hints say on the screen wins" {
@@ -219,6 +222,13 @@ test "a player who does what the hints say on the screen wins" {
 
 test "a player who does what the hints say on the screen wins at full size" {
   check_hints(u32(each(7, 12)), 14)
+}
+
+test "the hints win a game that began with a rematch of the player's own" {
+  var player = Player.new(14, draw_number: 3)
+  victims = player.app.bracket().victims(player.app.subject())
+  player.play(:rematch(victims[5], victims[6]))
+  player.expect_to_win_by_hints()
 }
 
 test "a hint names the open place, and marks those whom it names" {
