@@ -1,6 +1,7 @@
 import random
 import ./bracket { Rounds, full_rounds }
 import ./draw
+import ./evidence { Rematch }
 import ./game { Game }
 
 fn dealt(seed: Int, rounds: Rounds) -> Game {
@@ -66,4 +67,52 @@ test "pairing by fewest wins works however ties are broken" (seed: u32, rounds: 
   })
 
   expect game.outcome() == :solved
+}
+
+// How many more rematches a game takes, if every result goes against the player.
+data WorstCase { by_best_play: Int, by_advice: Int }
+
+// Tries every rematch of two contenders with both of its results, to the end of the game, and
+// checks the advice in each position on the way.
+fn worst_case(known: Evidence) -> WorstCase {
+  contenders = known.contenders()
+
+  // Each rematch rules out one contender, so for the last place their order doesn't matter.
+  if known.open_place() == 4 {
+    return WorstCase { by_best_play: contenders.size - 1, by_advice: contenders.size - 1 }
+  }
+
+  if contenders is [who] {
+    return worst_case(Evidence { ..known, podium: known.podium + [who] })
+  }
+
+  advice = advise(known)
+  var costs = List<Int>(), advised: Int? = none
+  for at, a in contenders {
+    for b in contenders[..at] {
+      (one, other) = (worst_case_after(known, a, b), worst_case_after(known, b, a))
+      costs.push(1 + max(one.by_best_play, other.by_best_play))
+      if advice == :rematch(a, b) or advice == :rematch(b, a) {
+        advised = 1 + max(one.by_advice, other.by_advice)
+      }
+    }
+  }
+
+  worst = WorstCase {
+    by_best_play: costs.min() else panic("there are two contenders"),
+    by_advice: advised else panic("the advice is to match two contenders"),
+  }
+
+  left = 3 * (known.bracket.rounds - 1) - known.rematches.size
+  if worst.by_best_play <= left { expect worst.by_advice <= left }
+  worst
+}
+
+fn worst_case_after(known: Evidence, winner: Contestant, loser: Contestant) -> WorstCase {
+  worst_case(Evidence { ..known, rematches: known.rematches + [Rematch { winner, loser }] })
+}
+
+test "whichever contenders have met so far, the advice is sure to win if any pairing is" {
+  rounds = each(3, 4)
+  expect worst_case(dealt(each(0..3), rounds).known).by_best_play == 3 * (rounds - 1)
 }
