@@ -20,7 +20,7 @@
 - A refused claim names a rival who isn't ruled out, or else who beat the nominee.
 - Any two contestants without a place may have a rematch, whether or not they've met, unless a chain of wins already gives the result.
 - The game is lost when no rematch is left and the next place still has two contenders or more. There's no earlier warning that it can't be won.
-- A hint marks those whom it names and costs no rematch. The verdict counts the different hints that were taken. Hints may not rescue a game in which rematches were wasted.
+- A hint names the two contenders who have the fewest wins, or the only one left. It marks them and costs no rematch. The verdict counts the different hints that were taken. Hints may not rescue a game in which other pairs have met.
 - The draw isn't a fair one. Up to 30 of the strongest are moved to meet someone better before the final, so the silver is seldom deserved.
 - In the verdict, those who went out in the same round share a place, and a bronze is deserved by the true third or fourth.
 - A new tournament is the draw with the next number.

@@ -69,8 +69,9 @@ For every draw:
 The proofs stop short of the screen. They cover what the rules answer, and not the words or the drawing. Secrecy is proved of a game that has been dealt, so it doesn't cover how the names and strengths are made from the draw's number. Anyone can learn the answer by giving up the same draw in another window. Only the careful player's game is proved never to panic: elsewhere, indexes and arithmetic that the compiler can't prove safe are checked at run time.
 
 ## What's only tested
-- That the screen tells the truth. Reports, refusals, records, "at best" places and the verdict are read from it and compared with a plain model, in small games and at full size. The drawn bracket is compared with 16 entrants, and the shortlist and the header with 8.
+- That the screen tells the truth. Reports, refusals, hints, records, "at best" places and the verdict are read from it and compared with a plain model, in small games and at full size. The drawn bracket is compared with 16 entrants, and the shortlist and the header with 8.
 - That a player who goes only by the names in the hints on the screen wins.
+- That the hints are sure to win wherever any way of pairing the contenders is, whichever of them have met so far. Every such position is tried with 8 and 16 entrants.
 - That two games with the same known results and different strengths draw the same screens, colors included, in small games and at full size.
 - That the allowance comes to 39, and that pairing by fewest wins is enough too.
 - That a rematch whose result is already known is always refused, and the order of a record's lines.

@@ -8,10 +8,6 @@ pub spec fn Rematch.is_between(self, a: Contestant, b: Contestant) -> Bool {
   (@winner == a and @loser == b) or (@winner == b and @loser == a)
 }
 
-pub spec fn stay_in_field(rematches: [Rematch], size: Int) -> Bool {
-  every rematch in rematches { rematch.winner < size and rematch.loser < size }
-}
-
 pub data Evidence {
   bracket: Frozen<Bracket>,
   rematches: List<Rematch> = [],
@@ -181,7 +177,7 @@ pub fn Evidence.record_of(self, who: Contestant) -> List<Meeting> {
 }
 
 pub fn Evidence.wins(self, who: Contestant) -> Size {
-  @record_of(who).count(meeting => meeting.has_won)
+  @bracket.rounds_won(who) + @rematches.count(rematch => rematch.winner == who)
 }
 
 // Whether these strengths would have given every known result.

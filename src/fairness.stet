@@ -1,9 +1,10 @@
 // The proof that the allowance is always enough: whatever the strengths, a player who follows the
 // advice is never refused, and establishes every place. The advice sees only the known results.
 //
-// No two contenders are ever at the same stage. So each rematch raises the lowest stage among them,
-// which can happen only `rounds - 1` times for each place.
-import ./advice { advise, are_earliest_contenders, stage_of }
+// The contenders stand on different rungs of a ladder that has one rung for each round. Each
+// rematch raises the ladder's foot, which can happen only `rounds - 1` times for each place. Nobody
+// has more wins than the number of their rung, so the next place's contenders fit on a ladder too.
+import ./advice { advise, have_fewest_wins }
 import ./bracket { Contestant, Rounds, field_size }
 import ./evidence { Evidence, Rematch }
 import ./game { Game, places, someone_contends }
@@ -16,9 +17,11 @@ pub fn play_carefully(rounds: Rounds, take strengths: List<Int>) -> Game {
   claim never panics
 
   var game = Game.new(rounds, strengths)
+  spec var ladder = first_ladder(game.known)
   proof starts_on_track(game.known)
   while game.known.podium.size < places {
-    invariant is_on_track(game.known) and not game.has_given_up
+    invariant not game.has_given_up
+    invariant if game.known.podium.size < places { is_on_track(game.known, ladder) }
     decreases (places - game.known.podium.size, game.rematches_left())
 
     spec before = game.known
@@ -28,13 +31,15 @@ pub fn play_carefully(rounds: Rounds, take strengths: List<Int>) -> Game {
         // A lone contender can be placed, even if no rematch is left.
         prove game.known.contends(who) and game.known.rules_out_all_but(who)
         game.award(who)
-        proof award_stays_on_track(before, game.known, who)
+        proof award_stays_on_track(before, game.known, ladder, who)
+        spec ladder = ladder_after_award(before, ladder, who)
       }
       :rematch(first, second) => {
-        // `first` is at an earlier stage than `second`, so the budget has room for their rematch.
+        // One of them is above the ladder's foot, so the budget has room for their rematch.
         prove game.rematches_left() > 0 and not game.is_over()
         played = game.rematch(first, second)
-        proof rematch_stays_on_track(before, game.known, first, second, played)
+        proof rematch_stays_on_track(before, game.known, ladder, played)
+        spec ladder = ladder_after_rematch(before, ladder, played)
       }
     }
   }
@@ -42,112 +47,173 @@ pub fn play_carefully(rounds: Rounds, take strengths: List<Int>) -> Game {
   game
 }
 
+// Both lists are indexed by contestant.
+spec data Ladder {
+  // Where each contender stands.
+  rungs: List<Int>,
+  // The lowest rung that's still in use.
+  foot: Int,
+  // For someone who is ruled out, which of their conqueror's wins that was, counting from 1.
+  turns: List<Int>,
+}
+
 // `loser` is waiting for `winner` to be placed, and can't be a contender until then.
 spec fn waits_for(known: Evidence, loser: Contestant, winner: Contestant) -> Bool {
   loser < known.bracket.defeats.size
+    and winner < known.bracket.defeats.size
     and known.has_beaten(winner, loser)
     and not known.podium.has(winner)
 }
 
-spec fn is_earliest_contender(known: Evidence, who: Contestant) -> Bool {
-  known.contends(who) and every other: Contestant {
-    if known.contends(other) { stage_of(known, who) <= stage_of(known, other) }
-  }
-}
+spec fn contenders_stand_apart(known: Evidence, ladder: Ladder) -> Bool {
+  require ladder.rungs.size == known.bracket.defeats.size
 
-spec fn contenders_differ(known: Evidence) -> Bool {
-  every a: Contestant, b: Contestant {
-    if known.contends(a) and known.contends(b) and a != b {
-      stage_of(known, a) != stage_of(known, b)
+  every a: Contestant {
+    if known.contends(a) {
+      ladder.foot <= ladder.rungs[a] <= known.bracket.rounds and every b: Contestant {
+        if known.contends(b) and a != b { ladder.rungs[a] != ladder.rungs[b] }
+      }
     }
   }
 }
 
-// Those who will become contenders together are at different stages too.
-spec fn victims_differ(known: Evidence) -> Bool {
-  every winner: Contestant, a: Contestant, b: Contestant {
-    if waits_for(known, a, winner) and waits_for(known, b, winner) and a != b {
-      stage_of(known, a) != stage_of(known, b)
+spec fn victims_take_turns(known: Evidence, ladder: Ladder) -> Bool {
+  require ladder.turns.size == known.bracket.defeats.size
+
+  every winner: Contestant, a: Contestant {
+    if waits_for(known, a, winner) {
+      1 <= ladder.turns[a] <= known.wins(winner) and every b: Contestant {
+        if waits_for(known, b, winner) and a != b { ladder.turns[a] != ladder.turns[b] }
+      }
     }
   }
 }
 
-// Only the winner of the latest rematch is level with a victim, and that winner plays next.
-spec fn victims_trail(known: Evidence) -> Bool {
+// This limits the number of contenders for the next place.
+spec fn records_are_short(known: Evidence, ladder: Ladder) -> Bool {
+  require ladder.rungs.size == known.bracket.defeats.size
+
+  every who: Contestant {
+    if known.contends(who) { known.wins(who) <= max(ladder.rungs[who] - 1, ladder.foot) }
+  }
+}
+
+// This keeps their records short in turn, which limits the contenders for the place after that.
+spec fn victims_records_are_short(known: Evidence, ladder: Ladder) -> Bool {
+  require ladder.turns.size == known.bracket.defeats.size
+
   every winner: Contestant, loser: Contestant {
     if waits_for(known, loser, winner) {
-      1 <= stage_of(known, loser) <= stage_of(known, winner)
-        and (stage_of(known, loser) < stage_of(known, winner)
-          or is_earliest_contender(known, winner))
+      known.wins(loser) < ladder.turns[loser] + max(ladder.foot - known.wins(winner), 0)
     }
   }
 }
 
-spec fn is_within_budget(known: Evidence) -> Bool {
+spec fn is_on_track(known: Evidence, ladder: Ladder) -> Bool {
   for_earlier_places = (known.podium.size - 1) * (known.bracket.rounds - 1)
-  every who: Contestant {
-    if known.contends(who) {
-      1 <= stage_of(known, who) <= known.bracket.rounds
-        and known.rematches.size < for_earlier_places + stage_of(known, who)
-    }
-  }
+  ladder.rungs.size == known.bracket.defeats.size
+    and ladder.turns.size == known.bracket.defeats.size
+    and known.rematches.size < for_earlier_places + ladder.foot
+    and contenders_stand_apart(known, ladder)
+    and victims_take_turns(known, ladder)
+    and (if known.podium.size <= 2 { records_are_short(known, ladder) })
+    and (if known.podium.size == 1 { victims_records_are_short(known, ladder) })
 }
 
-spec fn is_on_track(known: Evidence) -> Bool {
-  contenders_differ(known)
-    and victims_differ(known)
-    and victims_trail(known)
-    and is_within_budget(known)
+// At first, a rung and a turn are both the round in which someone went out.
+spec fn first_ladder(known: Evidence) -> Ladder {
+  exits = known.bracket.defeats.map(defeat => Int(defeat?.round else 0))
+  Ladder { rungs: exits, foot: 1, turns: exits }
 }
 
 proof fn starts_on_track(known: Evidence) {
   require known.rematches.is_empty(), known.podium == [known.bracket.champion]
-  claim is_on_track(known)
+  claim is_on_track(known, first_ladder(known))
 
+  ladder = first_ladder(known)
   prove every who, defeat in known.bracket.defeats {
     if defeat is some(exit) {
-      stage_of(known, who) == exit.round and known.has_beaten(exit.winner, who)
+      ladder.rungs[who] == exit.round
+        and known.wins(who) == exit.round - 1
+        and known.has_beaten(exit.winner, who)
     }
   }
+
+  prove contenders_stand_apart(known, ladder)
+  prove victims_take_turns(known, ladder)
+  prove records_are_short(known, ladder)
+  prove victims_records_are_short(known, ladder)
 }
 
-proof fn award_stays_on_track(before: Evidence, after: Evidence, who: Contestant) {
-  require is_on_track(before), every other: Contestant { before.contends(other) == (other == who) }
+// Those whom `who` beat take the top rungs, in their turns.
+spec fn ladder_after_award(before: Evidence, ladder: Ladder, who: Contestant) -> Ladder {
+  require who < before.bracket.defeats.size
+
+  spare = before.bracket.rounds - before.wins(who)
+  Ladder { rungs: ladder.turns.map(turn => turn + spare), foot: 1, turns: ladder.turns }
+}
+
+proof fn award_stays_on_track(before: Evidence, after: Evidence, ladder: Ladder, who: Contestant) {
+  require is_on_track(before, ladder), before.podium.size >= 1, before.contends(who)
+  require every other: Contestant { before.contends(other) == (other == who) }
   require after.bracket == before.bracket, after.rematches == before.rematches
   require after.podium == before.podium + [who]
-  claim is_on_track(after)
+  claim if after.podium.size < places {
+    is_on_track(after, ladder_after_award(before, ladder, who))
+  }
 
-  prove every other: Contestant { stage_of(after, other) == stage_of(before, other) }
+  if after.podium.size >= places { return }
+  next = ladder_after_award(before, ladder, who)
+  prove every other in 0..before.bracket.defeats.size { after.wins(other) == before.wins(other) }
+  prove before.wins(who) <= before.bracket.rounds
 
-  // The new contenders all lost to `who`, and so are at different stages.
+  // The new contenders all lost to `who`, and so had different turns.
   prove every other: Contestant {
     if after.contends(other) { waits_for(before, other, who) }
   }
 
   prove every winner: Contestant, loser: Contestant {
-    if waits_for(after, loser, winner) { waits_for(before, loser, winner) and winner != who }
+    if waits_for(after, loser, winner) { waits_for(before, loser, winner) }
   }
 
-  prove contenders_differ(after)
+  prove contenders_stand_apart(after, next)
+  prove victims_take_turns(after, next)
+  prove if after.podium.size <= 2 { records_are_short(after, next) }
+}
+
+// The two who played leave their rungs, those below them move up, and the winner goes to the foot.
+spec fn ladder_after_rematch(before: Evidence, ladder: Ladder, played: Rematch) -> Ladder {
+  require before.contends(played.winner), before.contends(played.loser)
+  require ladder.rungs.size == before.bracket.defeats.size, ladder.turns.size == ladder.rungs.size
+
+  most_wins = max(before.wins(played.winner), before.wins(played.loser))
+  foot = 1 + if before.podium.size <= 2 { max(ladder.foot, most_wins) } else { ladder.foot }
+  (one, other) = (ladder.rungs[played.winner], ladder.rungs[played.loser])
+  raised = ladder.rungs.map(rung => {
+    if rung < min(one, other) { rung + 2 } else if rung < max(one, other) { rung + 1 } else { rung }
+  })
+
+  Ladder {
+    rungs: raised.with_item_at(played.winner, foot),
+    foot,
+    turns: ladder.turns.with_item_at(played.loser, before.wins(played.winner) + 1),
+  }
 }
 
 proof fn rematch_stays_on_track(
   before: Evidence,
   after: Evidence,
-  first: Contestant,
-  second: Contestant,
+  ladder: Ladder,
   played: Rematch,
 ) {
-  require is_on_track(before), are_earliest_contenders(before, first, second)
-  require played == Rematch { winner: first, loser: second }
-    or played == Rematch { winner: second, loser: first }
+  require is_on_track(before, ladder), have_fewest_wins(before, played.winner, played.loser)
   require after.bracket == before.bracket, after.podium == before.podium
   require after.rematches == before.rematches + [played]
-  claim is_on_track(after)
+  claim is_on_track(after, ladder_after_rematch(before, ladder, played))
 
-  prove after.rematches[..after.rematches.size - 1] == before.rematches
-  prove every who: Contestant {
-    stage_of(after, who) == stage_of(before, if who == first { second } else { who })
+  next = ladder_after_rematch(before, ladder, played)
+  prove every who in 0..before.bracket.defeats.size {
+    after.wins(who) == before.wins(who) + if who == played.winner { 1 } else { 0 }
   }
 
   prove every winner: Contestant, loser: Contestant {
@@ -159,18 +225,17 @@ proof fn rematch_stays_on_track(
     after.contends(who) == (before.contends(who) and who != played.loser)
   }
 
-  prove is_earliest_contender(after, played.winner)
-
-  prove every loser: Contestant {
-    if waits_for(before, loser, played.winner) {
-      stage_of(before, loser) < stage_of(before, second)
+  // The others have at least as many wins as the two who played, and so end up above the winner.
+  prove every who: Contestant {
+    if after.contends(who) and who != played.winner {
+      next.foot < next.rungs[who] <= before.bracket.rounds
     }
   }
 
-  // Only `first` has changed stage, to that of `second`, and just one of the two still contends.
-  prove contenders_differ(after)
-  prove victims_differ(after)
-  prove victims_trail(after)
+  prove contenders_stand_apart(after, next)
+  prove victims_take_turns(after, next)
+  prove if after.podium.size <= 2 { records_are_short(after, next) }
+  prove if after.podium.size == 1 { victims_records_are_short(after, next) }
 }
 
 test "a careful player can need every one of the 39 rematches" {

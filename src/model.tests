@@ -45,6 +45,8 @@ pub fn Model.rounds_won(self, who: Int) -> Int {
   @matches.count(each => each.winner == who and each.round is not none)
 }
 
+pub fn Model.wins(self, who: Int) -> Int { @matches.count(each => each.winner == who) }
+
 // Those who have no place, and haven't lost to anyone who has none.
 pub fn Model.contenders(self) -> List<Int> {
   var is_out = List.filled(@strengths.size, false)

@@ -32,7 +32,7 @@ pub fn hint(names: [Text], known: Evidence, advice: Advice) -> Text {
   place = ordinal(known.open_place())
   match advice {
     :award(who) => "Hint: everyone but {names[who]} is ruled out of {place}. Press p on that name."
-    :rematch(first, second) => "Hint: rematch {names[first]} and {names[second]}. Either could be {place}, and it's safest to work up from the early rounds."
+    :rematch(first, second) => "Hint: rematch {names[first]} and {names[second]}. Either could be {place}, and no other contender has fewer wins."
   }
 }
 

@@ -45,7 +45,30 @@ fn true_notices(names: [Text], model: Model, ruling: Ruling) -> List<Text> {
   }
 }
 
-// Makes random moves to the end of a game, and reads the screen after each.
+fn true_hints(names: [Text], model: Model) -> List<Text> {
+  place = places_in_words[model.podium.size]
+  contenders = model.contenders().map(who => (who, model.wins(who)))
+  if contenders is [(who, _)] {
+    return ["Hint: everyone but {names[who]} is ruled out of {place}. Press p on that name."]
+  }
+
+  var hints = List<Text>()
+  for (a, a_wins) in contenders {
+    for (b, b_wins) in contenders {
+      if a == b { continue }
+      if contenders.all(((who, wins)) => who == a or who == b or wins >= max(a_wins, b_wins)) {
+        hints.push(
+          "Hint: rematch {names[a]} and {names[b]}. "
+            + "Either could be {place}, and no other contender has fewer wins."
+        )
+      }
+    }
+  }
+
+  hints
+}
+
+// Makes random moves to the end of a game. After each, it reads the screen and takes a hint.
 fn check_notices(draw_number: u32, rounds: Int) {
   var player = Player.new(rounds, draw_number: draw_number)
   var model = Model.of_draw(draw_number, rounds), rng = random.new(draw_number)
@@ -56,6 +79,8 @@ fn check_notices(draw_number: u32, rounds: Int) {
     expect player.frame.text().contains("Rematches left: {model.rematches_left}\n")
     if model.is_over() { break }
     expect true_notices(player.app.names.value, model, ruling).has(player.notice())
+    _ = player.press("h")
+    expect true_hints(player.app.names.value, model).has(player.notice())
   }
 
   title = if model.podium.size == 4 { "You proved it" } else { "Out of rematches" }
