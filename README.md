@@ -59,7 +59,7 @@ To begin, press Enter to close the rules, `1` for the champion's record, and Spa
 For every draw:
 - The stronger contestant wins every match and rematch. No move changes a strength or takes back a result, and none changes a game that's over.
 - While the game is on, a placing is accepted if and only if everyone else without a place has lost to someone without one. No accepted placing is wrong, and none is lucky: it would be right for any strengths that fit the known results. Each contender really could take the open place.
-- A player who follows the hints' advice from her first move is never refused, and proves all three places within the allowance.
+- A player who always matches the two contenders with the fewest wins is never refused, and proves all three places within the allowance, however she breaks ties. That's what the hints advise, so she may take them or not at any move.
 - Nobody gets more rematches than the allowance. A refused move or a hint leaves the game as it was, and a placing costs no rematch. A game is lost for want of rematches just when none is left and no place can be claimed.
 - The reason that the referee gives for a refusal is true, including who is already known to be stronger than whom.
 - A record holds all of a contestant's matches and no others, each with the right winner and round.
@@ -73,7 +73,7 @@ The proofs stop short of the screen. They cover what the rules answer, and not t
 - That a player who goes only by the names in the hints on the screen wins.
 - That the hints are sure to win wherever any way of pairing the contenders is, whichever of them have met so far. Every such position is tried with 8 and 16 entrants.
 - That two games with the same known results and different strengths draw the same screens, colors included, in small games and at full size.
-- That the allowance comes to 39, and that pairing by fewest wins is enough too.
+- That the allowance comes to 39.
 - That a rematch whose result is already known is always refused, and the order of a record's lines.
 - The official prizes. How many places too high or too low one was is proved, given the places that it stands for.
 - The names, the layout and the keys, including that they pass the right contestants to the rules.

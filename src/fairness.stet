@@ -1,15 +1,42 @@
-// The proof that the allowance is always enough: whatever the strengths, a player who follows the
-// advice is never refused, and establishes every place. The advice sees only the known results.
+// The proof that the allowance is always enough: whatever the strengths, a player who matches the
+// contenders with the fewest wins is never refused, and establishes every place.
 //
 // The contenders stand on different rungs of a ladder that has one rung for each round. Each
 // rematch raises the ladder's foot, which can happen only `rounds - 1` times for each place. Nobody
 // has more wins than the number of their rung, so the next place's contenders fit on a ladder too.
-import ./advice { advise, have_fewest_wins }
+import ./advice { Advice, advise, have_fewest_wins }
 import ./bracket { Contestant, Rounds, field_size }
 import ./evidence { Evidence, Rematch }
 import ./game { Game, places, someone_contends }
 
-pub fn play_carefully(rounds: Rounds, take strengths: List<Int>) -> Game {
+// Two contestants whom the player would like to see meet.
+pub type Pick = (Contestant, Contestant)
+
+// She has a pick for each rematch. She plays it if it's careful, and otherwise takes a hint. So the
+// picks cover every way to break ties, and every mix of her own moves with hints.
+fn next_move(known: Evidence, picks: [Pick]) -> Advice {
+  proved require any who: Contestant { known.contends(who) }
+  claim if picks.get(known.rematches.size) is some((a, b)) and have_fewest_wins(known, a, b) {
+    result == :rematch(a, b)
+  }
+
+  claim if result is :rematch(a, b) { have_fewest_wins(known, a, b) }
+  claim if result is :award(who) {
+    every other: Contestant { known.contends(other) == (other == who) }
+  }
+
+  (a, b) = picks.get(known.rematches.size) else return advise(known)
+  contenders = known.contenders()
+  if a == b or not contenders.has(a) or not contenders.has(b) { return advise(known) }
+  most_wins = max(known.wins(a), known.wins(b))
+  if contenders.any(who => who != a and who != b and known.wins(who) < most_wins) {
+    return advise(known)
+  }
+
+  :rematch(a, b)
+}
+
+pub fn play_carefully(rounds: Rounds, take strengths: List<Int>, picks: [Pick] = []) -> Game {
   require strengths.size == field_size(rounds)
   proved require strengths.all_distinct(strength => strength)
   claim succeeds and result.outcome() == :solved
@@ -26,7 +53,7 @@ pub fn play_carefully(rounds: Rounds, take strengths: List<Int>) -> Game {
 
     spec before = game.known
     proof someone_contends(game)
-    match advise(game.known) {
+    match next_move(game.known, picks) {
       :award(who) => {
         // A lone contender can be placed, even if no rematch is left.
         prove game.known.contends(who) and game.known.rules_out_all_but(who)
@@ -38,6 +65,7 @@ pub fn play_carefully(rounds: Rounds, take strengths: List<Int>) -> Game {
         // One of them is above the ladder's foot, so the budget has room for their rematch.
         prove game.rematches_left() > 0 and not game.is_over()
         played = game.rematch(first, second)
+        prove have_fewest_wins(before, second, first)
         proof rematch_stays_on_track(before, game.known, ladder, played)
         spec ladder = ladder_after_rematch(before, ladder, played)
       }
