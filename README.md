@@ -63,10 +63,10 @@ For every draw:
 - Nobody gets more rematches than the allowance. A refused move or a hint leaves the game as it was, and a placing costs no rematch. A game is lost for want of rematches just when none is left and no place can be claimed.
 - The reason that the referee gives for a refusal is true, including who is already known to be stronger than whom.
 - A record holds all of a contestant's matches and no others, each with the right winner and round.
-- Claiming a place, taking a hint and calling a rematch give no strength away, beyond who won that rematch. Two games with the same known results get the same message, marks and cursor. Asking for a true place or the true podium gets no answer until the game is over.
+- Opening a game, claiming a place, taking a hint and calling a rematch give no strength away, beyond who won that rematch. Two games with the same known results get the same names, message, marks and cursor. Asking for a true place or the true podium gets no answer until the game is over.
 - After the game, the true places and the true podium follow the strengths, and the podium begins with the placings that were accepted.
 
-The proofs stop short of the screen. They cover what the rules answer, and not the words or the drawing. Secrecy is proved of a game that has been dealt, so it doesn't cover how the names and strengths are made from the draw's number. Anyone can learn the answer by giving up the same draw in another window. Only the careful player's game is proved never to panic: elsewhere, indexes and arithmetic that the compiler can't prove safe are checked at run time.
+The proofs stop short of the screen. They cover what the rules answer, and not the words or the drawing. Secrecy is proved for a given draw number and random generator. The strengths come from those too, so anyone can learn the answer by giving up the same draw in another window. Only the careful player's game is proved never to panic: elsewhere, indexes and arithmetic that the compiler can't prove safe are checked at run time.
 
 ## What's only tested
 - That the screen tells the truth. Reports, refusals, hints, records, "at best" places and the verdict are read from it and compared with a plain model, in small games and at full size. The drawn bracket is compared with 16 entrants, and the shortlist and the header with 8.

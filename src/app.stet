@@ -1,5 +1,5 @@
 // The state of the interface, and what the player can do to it.
-import random
+import random { Rng }
 import ./advice { Advice, advise }
 import ./bracket { Bracket, Contestant, Rounds, full_rounds }
 import ./camera { Camera, Viewport }
@@ -35,6 +35,11 @@ pub data App {
 pub fn App.new(draw_number: u32, rounds: Rounds = full_rounds) -> App {
   var rng = random.new(draw_number)
   game = Game.new(rounds, draw.deal(edit rng, rounds))
+  App.open(draw_number, edit rng, game)
+}
+
+// All that's set up after the deal belongs here, where `secrecy` proves that it gives nothing away.
+pub fn App.open(draw_number: u32, edit rng: Rng, take game: Game) -> App {
   App {
     draw_number,
     names: Frozen.of(names.invent(edit rng, game.known.size())),

@@ -1,6 +1,7 @@
 // The proof that strengths stay hidden. Two games that the player can't tell apart, however their
-// strengths differ, still can't be told apart after any move, unless it ends them or is a rematch
-// that their strengths decide differently. Nothing calls these functions.
+// strengths differ, open alike. They still can't be told apart after any move, unless it ends them
+// or is a rematch that their strengths decide differently. Nothing calls these functions.
+import random { Rng }
 import ./app { App }
 import ./bracket { Contestant }
 import ./game { Game }
@@ -22,6 +23,19 @@ pub proof fn answers_give_nothing_away(one: Game, other: Game, who: Contestant) 
   claim if not one.is_over() {
     one.true_place(who) == other.true_place(who) and one.true_podium() == other.true_podium()
   }
+}
+
+pub fn opening_gives_nothing_away(
+  draw_number: u32,
+  rng: Rng,
+  one: Game,
+  other: Game,
+) -> (App, App) {
+  proved require have_the_same_results(one, other)
+  claim succeeds and look_alike(result.0, result.1)
+
+  var one_rng = copy rng, other_rng = copy rng
+  (App.open(draw_number, edit one_rng, one), App.open(draw_number, edit other_rng, other))
 }
 
 pub fn nominating_gives_nothing_away(edit one: App, edit other: App, who: Contestant) {
