@@ -76,7 +76,8 @@ The proofs stop short of the screen. They cover what the rules answer, and not t
 - That the allowance comes to 39.
 - That a rematch whose result is already known is always refused, and the order of a record's lines.
 - The official prizes. How many places too high or too low one was is proved, given the places that it stands for.
-- The names, the layout and the keys, including that they pass the right contestants to the rules.
+- That the keys act on the highlighted name, and that no other key or click changes a result or gives back a rematch. The claims about moves are about the referee, and wouldn't stop the interface from putting back an earlier game.
+- The names and the layout.
 
 ## The code
 In src/, the rules are `bracket`, `evidence` (what the player knows) and `game` (the referee). `advice` is the careful player, and `fairness` proves that she always wins. `app` holds the interface's state, which `view`, `chart`, `sidebar` and `dialogs` draw, and `secrecy` proves that it gives no strength away. The tests of the screen share `player.tests`, which types and reads, and `model.tests`, the plain model.

@@ -1,4 +1,6 @@
-import ./model { Move }
+import random
+import extra/tui { Event }
+import ./model { Model, Move }
 import ./player { Player, backspace, down, end, escape, home, left, up }
 
 test "the game opens on the last rounds, and can be zoomed and panned to the last entrant" {
@@ -22,6 +24,57 @@ test "any keys can be pressed on a screen of any size" (columns: u8, rows: u8, c
     player.session.send_event(events[choice % events.size])
     _ = player.press("")
   }
+}
+
+// The one contestant whose name is highlighted.
+fn Player.highlighted(self) -> Int {
+  text = "{ui.highlighted_text(@frame).trim()} "
+  [name] = @app.names.value.filter(name => text.contains("{name} ")) else {
+    panic("one name should be highlighted, and not {text}")
+  }
+
+  @app.names.value.find(name) else panic("it's one of the names")
+}
+
+fn key(letter: Char) -> Event { :key(:char(letter), :plain) }
+
+// Sends any keys and clicks that the screen listens for, to the end of a game. The model is told
+// only of r and p, and of the name that was highlighted.
+fn check_keys(draw_number: u32, rounds: Int) {
+  var player = Player.new(rounds, draw_number: draw_number)
+  var model = Model.of_draw(draw_number, rounds), rng = random.new(draw_number)
+  var marks = Set<Int>()
+  _ = player.press("")
+  while not model.is_over() {
+    events = player.session.active_events().filter(event => event != key('g') and event != key('q'))
+    event = if rng.below(4) == 0 { key('r') } else { events[rng.below(events.size)] }
+    target: Int? = if player.app.dialog is none { player.highlighted() } else { none }
+    challenger = copy player.app.challenger
+    player.session.send_event(event)
+    screen = player.press("")
+
+    if target is some(who) {
+      if event == key('p') { _ = model.play(:nominate(who)) }
+      if event == key('r') and challenger is some(first) { _ = model.play(:rematch(first, who)) }
+      if event == key('r') and challenger is none and not model.podium.has(who) {
+        expect player.app.challenger == who and screen.contains("»{player.app.name(who)}")
+      }
+
+      if event == key(' ') and not marks.swap_remove(who) { marks.add(who) }
+      if event == key('h') { marks.extend(player.app.marks) }
+    }
+
+    known = player.app.game.known
+    rematches = model.matches.filter(each => each.round is none)
+    expect known.rematches.map(each => (Int(each.winner), Int(each.loser)))
+      == rematches.map(each => (each.winner, each.loser))
+    expect known.podium == model.podium and player.app.game.is_over() == model.is_over()
+    expect player.app.marks.sorted() == marks.keys().sorted()
+  }
+}
+
+test "keys act on the highlighted name, and no other key changes the game" {
+  check_keys(u32(each(0..10)), each(2..=4))
 }
 
 test "Enter follows a match to the opponent, and Backspace retraces it" {
