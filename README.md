@@ -69,7 +69,7 @@ For every draw:
 The proofs stop short of the screen. They cover what the rules answer, and not the words or the drawing. Secrecy is proved for a given draw number and random generator. The strengths come from those too, so anyone can learn the answer by giving up the same draw in another window. Only the careful player's game is proved never to panic: elsewhere, indexes and arithmetic that the compiler can't prove safe are checked at run time.
 
 ## What's only tested
-- That the screen tells the truth. Reports, refusals, hints, records, "at best" places and the verdict are read from it and compared with a plain model, in small games and at full size. The drawn bracket is compared with 16 entrants, and the shortlist and the header with 8.
+- That the screen tells the truth. Reports, refusals, hints, records, "at best" places and the verdict are read from it and compared with a plain model, in small games and at full size. The drawn bracket is compared with 16 entrants and, as it's panned and zoomed, at full size. The shortlist and the header are compared with 8.
 - That a player who goes only by the names in the hints on the screen wins.
 - That the hints are sure to win wherever any way of pairing the contenders is, whichever of them have met so far. Every such position is tried with 8 and 16 entrants.
 - That two games with the same known results and different strengths draw the same screens, colors included, in small games and at full size.
