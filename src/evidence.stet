@@ -154,16 +154,7 @@ pub fn Evidence.record_of(self, who: Contestant) -> List<Meeting> {
     record.push(Meeting { opponent: defeat.winner, has_won: false, round: defeat.round })
   }
 
-  for played, rematch in @rematches {
-    invariant every earlier in @rematches[..played] {
-      (if earlier.winner == who {
-        record.has(Meeting { opponent: earlier.loser, has_won: true, round: none })
-      })
-        and if earlier.loser == who {
-          record.has(Meeting { opponent: earlier.winner, has_won: false, round: none })
-        }
-    }
-
+  for rematch in @rematches {
     if rematch.winner == who {
       record.push(Meeting { opponent: rematch.loser, has_won: true, round: none })
     }

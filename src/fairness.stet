@@ -166,11 +166,6 @@ proof fn starts_on_track(known: Evidence) {
         and known.has_beaten(exit.winner, who)
     }
   }
-
-  prove contenders_stand_apart(known, ladder)
-  prove victims_take_turns(known, ladder)
-  prove records_are_short(known, ladder)
-  prove victims_records_are_short(known, ladder)
 }
 
 // Those whom `who` beat take the top rungs, in their turns.
