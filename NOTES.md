@@ -3,7 +3,8 @@
 ## Open questions
 - Is "sixteen thousand" exact? It's taken as 16,384, which fills 14 rounds with no byes.
 - Who officially came third and fourth? There's no play-off, so the two losing semi-finalists share bronze.
-- Should a draw's number be hidden until the game is over? It's shown, so a player can give up the same draw in another window and read the answer. That's taken as her own choice, and not as a breach of rule 2.
+- Should a draw's number be hidden until the game is over? It's shown, so a player can give up the same draw in another window and read the answer. That's taken as her own choice, and not as a breach of rule 2: she still has to prove each place. To hide it, `n` would have to pick a random draw too.
+- Should the verdict wait for a key? It opens as soon as the game ends, so the result of a last rematch that loses the game is shown only in the two records.
 
 ## Rules that must always hold
 1. The stronger contestant always wins, in the tournament and in a rematch.

@@ -38,7 +38,7 @@ Priya Yarram outlasts Zara Tangan.
 It's laid out for a UTF-8 terminal of 80 by 24 or more.
 
 ## Playing
-The stronger wrestler always wins, so a loss to anyone who has no place yet rules a wrestler out of the next place. The committee accepts a name only when everyone else is ruled out. There are no spare rematches, so match the contenders who have the fewest wins first.
+The stronger wrestler always wins, so a loss to anyone who has no place yet rules a wrestler out of the next place. The committee accepts a name only when everyone else is ruled out. You may need every rematch, so match the contenders who have the fewest wins first.
 
 To begin, press Enter to close the rules, `1` for the champion's record, and Space to mark each name in it. Then press Tab for your shortlist, and `r`, Down, `r` for a rematch.
 
@@ -74,7 +74,7 @@ The proofs stop short of the screen. They cover what the rules answer, and not t
 - That the hints are sure to win wherever any way of pairing the contenders is, whichever of them have met so far. Every such position is tried with 8 and 16 entrants.
 - That two games with the same known results and different strengths draw the same screens, colors included, in small games and at full size.
 - That the allowance comes to 39.
-- That a rematch whose result is already known is always refused, and the order of a record's lines.
+- That a rematch whose result is already known is always refused, and that a record lists each match once and in order.
 - The official prizes. How many places too high or too low one was is proved, given the places that it stands for.
 - That the keys act on the highlighted name, and that no other key or click changes a result or gives back a rematch. The claims about moves are about the referee, and wouldn't stop the interface from putting back an earlier game.
 - The names and the layout.
