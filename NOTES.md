@@ -1,28 +1,43 @@
 # Notes
 
 ## Open questions
-- Is "sixteen thousand" exact? It's taken as 16,384, which fills 14 rounds with no byes.
-- Who officially came third and fourth? There's no play-off, so the two losing semi-finalists share bronze.
-- Should a draw's number be hidden until the game is over? It's shown, so a player can give up the same draw in another window and read the answer. That's taken as her own choice, and not as a breach of rule 2: she still has to prove each place. To hide it, `n` would have to pick a random draw too.
-- Should the verdict wait for a key? It opens as soon as the game ends, so the result of a last rematch that loses the game is shown only in the two records.
+- Is "tes" clear enough for testimony in a record? The whole word doesn't fit beside a name in 80 columns, so it's shortened as a rematch's "re" is, and the help explains it.
 
 ## Rules that must always hold
 1. The stronger contestant always wins, in the tournament and in a rematch.
 2. Strengths never change, and I can't see them until the game is over. Nothing that I'm shown depends on them, except through the known results.
 3. My placing is accepted when the known results rule out everyone else, and only then. A lucky guess is refused.
 4. A placing that was accepted is never wrong.
-5. If I play carefully, the allowance is enough, whatever the draw.
+5. If I play carefully, the allowance is enough, whatever the draw. With witnesses, that's 15 rematches if I move as the hints would, breaking ties my own way.
 6. I never get more rematches than the allowance, and a move that's refused costs me nothing.
 7. What the screen tells me of a result, a refusal, a hint or a prize is true.
+8. Each lead fits exactly one wrestler, and tells me nothing about strengths that the bracket doesn't.
+9. Testimony is always true, and I get it only from a witness whom I've found, once from each.
 
 ## Other rules
+- There are exactly 16,384 entrants, and the two losing semi-finalists share bronze.
 - No two contestants are equally strong.
+- The draw's number is in view. Giving up the same draw elsewhere reveals the answer, which is no breach of rule 2.
 - Places are claimed in order: second, third, fourth.
 - A refused claim names a rival who isn't ruled out, or else who beat the nominee.
 - Any two contestants without a place may have a rematch, whether or not they've met, unless a chain of wins already gives the result.
-- The game is lost when no rematch is left and the next place still has two contenders or more. There's no earlier warning that it can't be won.
-- A hint names the two contenders who have the fewest wins, or the only one left. It marks them and costs no rematch. The verdict counts the different hints that were taken. Hints may not rescue a game in which other pairs have met.
+- The game is lost when no rematch is left, every witness has testified, and the next place still has two contenders or more. There's no earlier warning that it can't be won.
+- The verdict opens as soon as the game ends, so a last result that loses the game is shown only in the records.
+- A hint names the two contenders who have the fewest wins, or the only one left, unless it calls for a witness (below). It marks them and costs no rematch. The verdict counts the different hints that were taken. Hints may not rescue a game in which other pairs have met, or a witness was asked about others.
 - The draw isn't a fair one. Up to 30 of the strongest are moved to meet someone better before the final, so the silver is seldom deserved.
 - In the verdict, those who went out in the same round share a place, and a bronze is deserved by the true third or fourth.
-- A new tournament is the draw with the next number.
-- Nothing is saved. `q` asks first if a game in progress has marks or rematches.
+- The verdict says how many witnesses testified or, in a game without them, mentions `--witnesses`.
+- A new tournament is the draw with the next number, in the same kind of game.
+- Nothing is saved. `q` asks first if a game in progress has marks, rematches or a witness who was found.
+
+With `--witnesses`:
+- A draw has the same names and results as without, and always the same six leads.
+- The witnesses are in different sections, never met the champion, and went out in rounds 7, 7, 6, 6, 5 and 4, in that order.
+- A lead gives the section, the round, and one or two of: her first name, the surname of someone she beat, and the round in which her conqueror went out. A draw uses each of those six mixes once, except that the conqueror's round stands in for a mix that would single nobody out.
+- Clues speak only of the tournament, so a win in a rematch or by testimony never makes anyone fit.
+- `w` on the wrong wrestler names the first clue that she fails. A witness can be found, picked and placed like anyone else, in any order.
+- Witnesses testify in the order that they were found.
+- Each in a testimony counts as having beaten just the next one. A record lists rematches and testimony in the order that they came.
+- Esc, a testimony, a rematch, an accepted placing or giving up clears the picks. A hint, a refused move or closing a dialog doesn't.
+- A testimony calls off a rematch that's waiting for an opponent.
+- While two or more contend and some witness has yet to testify, a hint calls for a witness if five or more contend or no rematch is left. It names and marks the contenders with the fewest wins, up to five, and doesn't pick them. If no witness is waiting, it names and marks the open lead's witness instead, and goes to her in the bracket if she has a place.
