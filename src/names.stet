@@ -40,6 +40,10 @@ pub fn invent(edit rng: Rng, count: Size) -> List<Text> {
 
 fn pick(edit rng: Rng, words: [Str]) -> Text { words[rng.below(words.size)] }
 
+pub fn first_name(name: Str) -> Str { name.cut(' ').0 }
+
+pub fn surname(name: Str) -> Str { name.cut(' ').1 else panic("every name has two words") }
+
 test "the whole field has different names, which fit the screen" {
   var rng = random.new(1)
   names = invent(edit rng, 16_384)
