@@ -103,13 +103,13 @@ fn worst_case(known: Evidence) -> WorstCase {
     by_advice: advised else panic("the advice is to match two contenders"),
   }
 
-  left = 3 * (known.bracket.rounds - 1) - known.rematches.size
+  left = 3 * (known.bracket.rounds - 1) - known.rematches_spent()
   if worst.by_best_play <= left { expect worst.by_advice <= left }
   worst
 }
 
 fn worst_case_after(known: Evidence, winner: Contestant, loser: Contestant) -> WorstCase {
-  worst_case(Evidence { ..known, rematches: known.rematches + [Rematch { winner, loser }] })
+  worst_case(Evidence { ..known, findings: known.findings + [Rematch { winner, loser }.finding()] })
 }
 
 test "whichever contenders have met so far, the advice is sure to win if any pairing is" {

@@ -161,7 +161,7 @@ fn App.announce_ending(edit self) {
 }
 
 pub fn App.has_work_to_lose(self) -> Bool {
-  not @game.is_over() and (@marks.size > 0 or @game.known.rematches.size > 0)
+  not @game.is_over() and (@marks.size > 0 or @game.known.rematches_spent() > 0)
 }
 
 // Draws with neighboring numbers have nothing in common. The last is followed by the first.

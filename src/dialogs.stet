@@ -172,7 +172,7 @@ fn entry(app: App, rank: Str, who: Contestant, detail: Str) -> Text {
 }
 
 fn score(app: App) -> Text {
-  spent = app.game.known.rematches.size
+  spent = app.game.known.rematches_spent()
   hints = app.hints.size.with_noun("hint", "hints")
   "Draw {app.draw_number}: you used {spent} of {spent + app.game.rematches_left()} rematches, and {hints}."
 }

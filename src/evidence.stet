@@ -8,9 +8,19 @@ pub spec fn Rematch.is_between(self, a: Contestant, b: Contestant) -> Bool {
   (@winner == a and @loser == b) or (@winner == b and @loser == a)
 }
 
+pub type Source = rematch | testimony
+
+// A result that the player has learned since the tournament.
+pub data Finding { winner: Contestant, loser: Contestant, source: Source }
+
+pub fn Rematch.finding(self) -> Finding {
+  Finding { winner: @winner, loser: @loser, source: :rematch }
+}
+
 pub data Evidence {
   bracket: Frozen<Bracket>,
-  rematches: List<Rematch> = [],
+  // In the order that they were made.
+  findings: List<Finding> = [],
   // Those whose places are established, from the champion down.
   podium: List<Contestant>,
 }
@@ -21,6 +31,10 @@ pub fn Evidence.new(take bracket: Bracket) -> Evidence {
 
 pub fn Evidence.size(self) -> Size { @bracket.size() }
 
+pub fn Evidence.rematches_spent(self) -> Size {
+  @findings.count(finding => finding.source == :rematch)
+}
+
 // The next place to be established. The champion's is 1.
 pub fn Evidence.open_place(self) -> Size { @podium.size + 1 }
 
@@ -28,7 +42,7 @@ pub fn Evidence.place_of(self, who: Contestant) -> Size? { try @podium.find(who)
 
 pub spec fn Evidence.has_beaten(self, winner: Contestant, loser: Contestant) -> Bool {
   (@bracket.defeats[loser] is some(defeat) and defeat.winner == winner)
-    or @rematches.has(Rematch { winner, loser })
+    or any finding in @findings { finding.winner == winner and finding.loser == loser }
 }
 
 // `who` has no place yet, and everyone else who has none has lost to somebody who has none.
@@ -53,7 +67,7 @@ pub fn Evidence.is_contender(self, who: Contestant) -> Bool {
 
   if @podium.has(who) { return false }
   if @bracket.defeats[who] is some(defeat) and not @podium.has(defeat.winner) { return false }
-  @rematches.all(rematch => rematch.loser != who or @podium.has(rematch.winner))
+  @findings.all(finding => finding.loser != who or @podium.has(finding.winner))
 }
 
 pub fn Evidence.contenders(self) -> List<Contestant> {
@@ -83,8 +97,8 @@ pub fn Evidence.ruled_out_by(self, who: Contestant) -> List<Contestant> {
 
   var winners = List<Contestant>()
   if @bracket.defeats[who] is some(defeat) { winners.push(defeat.winner) }
-  for rematch in @rematches {
-    if rematch.loser == who { winners.push(rematch.winner) }
+  for finding in @findings {
+    if finding.loser == who { winners.push(finding.winner) }
   }
 
   winners.filter(winner => not @podium.has(winner))
@@ -123,16 +137,21 @@ pub fn Evidence.best_place(self, who: Contestant) -> Size {
   @place_of(who) else (@open_place() + @known_betters(who).size)
 }
 
-// One line of a contestant's record. A rematch has no round.
-pub data Meeting { opponent: Contestant, has_won: Bool, round: Size? }
+pub type Occasion = round(Size) | inquiry(Source)
+
+// One line of a contestant's record.
+pub data Meeting { opponent: Contestant, has_won: Bool, occasion: Occasion }
 
 pub spec fn Evidence.took_place(self, who: Contestant, meeting: Meeting) -> Bool {
   (winner, loser) = if meeting.has_won { (who, meeting.opponent) } else { (meeting.opponent, who) }
-  round = meeting.round else return @rematches.has(Rematch { winner, loser })
-  loser < @bracket.defeats.size and @bracket.defeats[loser] == Defeat { winner, round }
+  match meeting.occasion {
+    :round(round) => loser < @bracket.defeats.size
+      and @bracket.defeats[loser] == Defeat { winner, round }
+    :inquiry(source) => @findings.has(Finding { winner, loser, source })
+  }
 }
 
-// Returns all of a contestant's matches, in the order that they were played.
+// Returns all of a contestant's results, in the order that they became known.
 pub fn Evidence.record_of(self, who: Contestant) -> List<Meeting> {
   claim every meeting in result { @took_place(who, meeting) }
   claim every meeting: Meeting {
@@ -143,24 +162,25 @@ pub fn Evidence.record_of(self, who: Contestant) -> List<Meeting> {
   for earlier, opponent in @bracket.victims(who) {
     invariant every loser, defeat in @bracket.defeats {
       if defeat is some(exit) and exit.winner == who and exit.round <= earlier {
-        record.has(Meeting { opponent: loser, has_won: true, round: exit.round })
+        record.has(Meeting { opponent: loser, has_won: true, occasion: :round(exit.round) })
       }
     }
 
-    record.push(Meeting { opponent, has_won: true, round: earlier + 1 })
+    record.push(Meeting { opponent, has_won: true, occasion: :round(earlier + 1) })
   }
 
   if @bracket.defeats[who] is some(defeat) {
-    record.push(Meeting { opponent: defeat.winner, has_won: false, round: defeat.round })
+    record.push(Meeting { opponent: defeat.winner, has_won: false, occasion: :round(defeat.round) })
   }
 
-  for rematch in @rematches {
-    if rematch.winner == who {
-      record.push(Meeting { opponent: rematch.loser, has_won: true, round: none })
+  for finding in @findings {
+    occasion = Occasion.inquiry(finding.source)
+    if finding.winner == who {
+      record.push(Meeting { opponent: finding.loser, has_won: true, occasion })
     }
 
-    if rematch.loser == who {
-      record.push(Meeting { opponent: rematch.winner, has_won: false, round: none })
+    if finding.loser == who {
+      record.push(Meeting { opponent: finding.winner, has_won: false, occasion })
     }
   }
 
@@ -168,15 +188,15 @@ pub fn Evidence.record_of(self, who: Contestant) -> List<Meeting> {
 }
 
 pub fn Evidence.wins(self, who: Contestant) -> Size {
-  @bracket.rounds_won(who) + @rematches.count(rematch => rematch.winner == who)
+  @bracket.rounds_won(who) + @findings.count(finding => finding.winner == who)
 }
 
 // Whether these strengths would have given every known result.
 pub spec fn Evidence.fits(self, strengths: [Int]) -> Bool {
-  stronger_always_won(@bracket.defeats, strengths) and every rematch in @rematches {
-    rematch.winner < strengths.size
-      and rematch.loser < strengths.size
-      and strengths[rematch.winner] > strengths[rematch.loser]
+  stronger_always_won(@bracket.defeats, strengths) and every finding in @findings {
+    finding.winner < strengths.size
+      and finding.loser < strengths.size
+      and strengths[finding.winner] > strengths[finding.loser]
   }
 }
 

@@ -16,7 +16,7 @@ pub type Pick = (Contestant, Contestant)
 // picks cover every way to break ties, and every mix of her own moves with hints.
 fn next_move(known: Evidence, picks: [Pick]) -> Advice {
   proved require any who: Contestant { known.contends(who) }
-  claim if picks.get(known.rematches.size) is some((a, b)) and have_fewest_wins(known, a, b) {
+  claim if picks.get(known.findings.size) is some((a, b)) and have_fewest_wins(known, a, b) {
     result == :rematch(a, b)
   }
 
@@ -25,7 +25,7 @@ fn next_move(known: Evidence, picks: [Pick]) -> Advice {
     every other: Contestant { known.contends(other) == (other == who) }
   }
 
-  (a, b) = picks.get(known.rematches.size) else return advise(known)
+  (a, b) = picks.get(known.findings.size) else return advise(known)
   contenders = known.contenders()
   if a == b or not contenders.has(a) or not contenders.has(b) { return advise(known) }
   most_wins = max(known.wins(a), known.wins(b))
@@ -141,7 +141,7 @@ spec fn is_on_track(known: Evidence, ladder: Ladder) -> Bool {
   for_earlier_places = (known.podium.size - 1) * (known.bracket.rounds - 1)
   ladder.rungs.size == known.bracket.defeats.size
     and ladder.turns.size == known.bracket.defeats.size
-    and known.rematches.size < for_earlier_places + ladder.foot
+    and known.findings.size < for_earlier_places + ladder.foot
     and contenders_stand_apart(known, ladder)
     and victims_take_turns(known, ladder)
     and (if known.podium.size <= 2 { records_are_short(known, ladder) })
@@ -155,7 +155,7 @@ spec fn first_ladder(known: Evidence) -> Ladder {
 }
 
 proof fn starts_on_track(known: Evidence) {
-  require known.rematches.is_empty(), known.podium == [known.bracket.champion]
+  require known.findings.is_empty(), known.podium == [known.bracket.champion]
   claim is_on_track(known, first_ladder(known))
 
   ladder = first_ladder(known)
@@ -179,7 +179,7 @@ spec fn ladder_after_award(before: Evidence, ladder: Ladder, who: Contestant) ->
 proof fn award_stays_on_track(before: Evidence, after: Evidence, ladder: Ladder, who: Contestant) {
   require is_on_track(before, ladder), before.podium.size >= 1, before.contends(who)
   require every other: Contestant { before.contends(other) == (other == who) }
-  require after.bracket == before.bracket, after.rematches == before.rematches
+  require after.bracket == before.bracket, after.findings == before.findings
   require after.podium == before.podium + [who]
   claim if after.podium.size < places {
     is_on_track(after, ladder_after_award(before, ladder, who))
@@ -231,7 +231,7 @@ proof fn rematch_stays_on_track(
 ) {
   require is_on_track(before, ladder), have_fewest_wins(before, played.winner, played.loser)
   require after.bracket == before.bracket, after.podium == before.podium
-  require after.rematches == before.rematches + [played]
+  require after.findings == before.findings + [played.finding()]
   claim is_on_track(after, ladder_after_rematch(before, ladder, played))
 
   next = ladder_after_rematch(before, ladder, played)
@@ -263,5 +263,5 @@ proof fn rematch_stays_on_track(
 
 test "a careful player can need every one of the 39 rematches" {
   game = play_carefully(14, List.filled_by(16_384, line => line * 7919 % 16_384))
-  expect game.outcome() == :solved and game.known.rematches.size == 39
+  expect game.outcome() == :solved and game.known.rematches_spent() == 39
 }

@@ -27,12 +27,12 @@ pub type Game {
   // No placing is ever wrong.
   claim is_the_true_top(@known.podium, @strengths.value)
   claim 1 <= @known.podium.size <= places and @known.podium[0] == @known.bracket.champion
-  claim @known.rematches.size <= allowance(@known.bracket.rounds)
+  claim @known.rematches_spent() <= allowance(@known.bracket.rounds)
   // No move changes a strength, or takes back a result, a place or a rematch that was spent.
   claim every method {
     @strengths == old @strengths
       and @known.bracket == old @known.bracket
-      and (old @known.rematches).is_prefix_of(@known.rematches)
+      and (old @known.findings).is_prefix_of(@known.findings)
       and (old @known.podium).is_prefix_of(@known.podium)
   }
 
@@ -56,7 +56,7 @@ pub fn allowance(rounds: Rounds) -> Size { (places - 1) * (rounds - 1) }
 pub fn Game.new(rounds: Rounds, take strengths: List<Int>) -> Game {
   require strengths.size == field_size(rounds)
   proved require strengths.all_distinct(strength => strength)
-  claim result.strengths.value == old strengths and result.known.rematches.is_empty()
+  claim result.strengths.value == old strengths and result.known.findings.is_empty()
   claim result.known.podium.size == 1 and not result.is_over()
 
   known = Evidence.new(Bracket.play(rounds, strengths))
@@ -69,7 +69,7 @@ pub fn Game.new(rounds: Rounds, take strengths: List<Int>) -> Game {
 }
 
 pub fn Game.rematches_left(self) -> Size {
-  allowance(@known.bracket.rounds) - @known.rematches.size
+  allowance(@known.bracket.rounds) - @known.rematches_spent()
 }
 
 // Returns none while the game goes on. It does so after the last rematch if a place can be claimed.
@@ -142,7 +142,7 @@ pub fn Game.rematch(edit self, a: Contestant, b: Contestant) -> Rematch {
   claim @strengths == old @strengths and @has_given_up == old @has_given_up
   claim if succeeds {
     (result == Rematch { winner: a, loser: b } or result == Rematch { winner: b, loser: a })
-      and @known.rematches == old @known.rematches + [result]
+      and @known.findings == old @known.findings + [result.finding()]
       and @known.bracket == old @known.bracket
       and @known.podium == old @known.podium
   }
@@ -155,8 +155,9 @@ pub fn Game.rematch(edit self, a: Contestant, b: Contestant) -> Rematch {
   if @rematches_left() == 0 { fail Refusal.no_rematches_left }
 
   (winner, loser) = play_match(@strengths.value, a, b)
-  @known.rematches.push(Rematch { winner, loser })
-  Rematch { winner, loser }
+  played = Rematch { winner, loser }
+  @known.findings.push(played.finding())
+  played
 }
 
 pub spec fn Game.is_true_of_placing(self, reason: Refusal, nominee: Contestant) -> Bool {
@@ -178,7 +179,7 @@ pub fn Game.award(edit self, who: Contestant) {
   claim if fails Refusal(reason) { @is_true_of_placing(reason, who) }
   claim @strengths == old @strengths
   claim if succeeds { @known.podium == old @known.podium + [who] }
-  claim @known.rematches == old @known.rematches and @has_given_up == old @has_given_up
+  claim @known.findings == old @known.findings and @has_given_up == old @has_given_up
 
   // Luck plays no part: the placing would be right for any strengths that fit the results.
   claim if succeeds {

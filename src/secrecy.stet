@@ -56,8 +56,8 @@ pub fn a_hint_gives_nothing_away(edit one: App, edit other: App) {
 
 pub fn a_rematch_tells_only_who_won(edit one: App, edit other: App, who: Contestant) {
   proved require look_alike(one, other)
-  claim succeeds and one.game.known.rematches.size == other.game.known.rematches.size
-  claim if one.game.known.rematches == other.game.known.rematches { look_alike(one, other) }
+  claim succeeds and one.game.known.findings.size == other.game.known.findings.size
+  claim if one.game.known.findings == other.game.known.findings { look_alike(one, other) }
 
   one.call_to_table(who)
   other.call_to_table(who)

@@ -7,7 +7,7 @@ import ./player { Player }
 type Twins { one: Player, other: Player }
 
 fn Twins.can_be_told_apart(self) -> Bool {
-  @one.app.game.is_over() or @one.app.game.known.rematches != @other.app.game.known.rematches
+  @one.app.game.is_over() or @one.app.game.known.findings != @other.app.game.known.findings
 }
 
 fn Twins.expect_one_screen(self) {

@@ -44,7 +44,12 @@ fn standing(app: App, who: Contestant) -> Run {
 }
 
 fn meeting_line(app: App, meeting: Meeting) {
-  occasion = if meeting.round is some(round) { "R{round}" } else { "re" }
+  occasion: Text = match meeting.occasion {
+    :round(round) => "R{round}"
+    :inquiry(:rematch) => "re"
+    :inquiry(:testimony) => "tes"
+  }
+
   ui.styled_text(
     [
       Run { text: occasion.pad_end(4), style: looks.faint },

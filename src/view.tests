@@ -66,7 +66,7 @@ fn check_keys(draw_number: u32, rounds: Int) {
 
     known = player.app.game.known
     rematches = model.matches.filter(each => each.round is none)
-    expect known.rematches.map(each => (Int(each.winner), Int(each.loser)))
+    expect known.findings.map(each => (Int(each.winner), Int(each.loser)))
       == rematches.map(each => (each.winner, each.loser))
     expect known.podium == model.podium and player.app.game.is_over() == model.is_over()
     expect player.app.marks.sorted() == marks.keys().sorted()
@@ -225,7 +225,7 @@ test "the hints alone lead to a win, and are counted" {
 
   screen = player.press("")
   expect screen.contains("You proved it")
-  expect screen.contains("and {player.app.game.known.rematches.size + 3} hints")
+  expect screen.contains("and {player.app.game.known.rematches_spent() + 3} hints")
 }
 
 // Moves down the focused list until this name is highlighted.

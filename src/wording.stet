@@ -11,7 +11,7 @@ const victories = [
 
 // The verb goes by turns, so that it says nothing about how close their strengths are.
 pub fn rematch(names: [Text], known: Evidence, played: Rematch) -> Text {
-  verb = victories[known.rematches.size % victories.size]
+  verb = victories[known.rematches_spent() % victories.size]
   is_upset = known.bracket.rounds_won(played.winner) < known.bracket.rounds_won(played.loser)
   ending = if is_upset { ", who went further in the tournament!" } else { "." }
   report = "{names[played.winner]} {verb} {names[played.loser]}{ending}"
