@@ -1,6 +1,7 @@
 // All that the player knows, and what follows from it. There are no strengths here, so nothing
 // that's worked out from the Evidence can give one away.
 import ./bracket { Bracket, Contestant, Defeat, stronger_always_won }
+import ./witnesses { Witnesses }
 
 pub data Rematch { winner: Contestant, loser: Contestant }
 
@@ -17,12 +18,24 @@ pub fn Rematch.finding(self) -> Finding {
   Finding { winner: @winner, loser: @loser, source: :rematch }
 }
 
+// What a testimony adds: each in its order has beaten the next.
+pub fn findings_from(order: [Contestant]) -> List<Finding> {
+  require not order.is_empty()
+
+  List.filled_by(order.size - 1, at => Finding {
+    winner: order[at],
+    loser: order[at + 1],
+    source: :testimony,
+  })
+}
+
 pub data Evidence {
   bracket: Frozen<Bracket>,
   // In the order that they were made.
   findings: List<Finding> = [],
   // Those whose places are established, from the champion down.
   podium: List<Contestant>,
+  witnesses: Witnesses = Witnesses {},
 }
 
 pub fn Evidence.new(take bracket: Bracket) -> Evidence {

@@ -1,6 +1,10 @@
-// The referee. It alone holds the strengths, and it decides rematches and placings.
+// The referee. It alone holds the strengths, and it decides rematches, testimony and placings.
 import ./bracket { Bracket, Contestant, Rounds, field_size, play_match }
-import ./evidence { Evidence, Rematch, the_best_is_a_contender, the_last_one_left_is_the_best }
+import ./evidence {
+  Evidence, Rematch, findings_from, the_best_is_a_contender, the_last_one_left_is_the_best,
+}
+import ./leads { Lead }
+import ./witnesses { Witnesses, max_picks }
 
 // The champion's place, and the three that the player has to establish.
 pub const places = 4
@@ -15,6 +19,14 @@ pub type Refusal =
   | no_rematches_left
   | ruled_out(who: Contestant, beaten_by: Contestant)
   | not_proved(rival: Contestant)
+  | no_lead_left
+  | not_the_witness(Contestant)
+  | no_witness_waiting
+  | too_few_picks
+  | too_many_picks
+
+// The order has the strongest first.
+pub data Testimony { witness: Contestant, order: List<Contestant> }
 
 pub type Game {
   strengths: Frozen<List<Int>>,
@@ -22,12 +34,13 @@ pub type Game {
   pub readonly has_given_up: Bool = false,
 }
   claim @strengths.value.all_distinct(strength => strength)
-  // The stronger contestant won every match and every rematch.
+  // The stronger contestant won every match and every rematch, and all testimony is true.
   claim @known.fits(@strengths.value)
   // No placing is ever wrong.
   claim is_the_true_top(@known.podium, @strengths.value)
   claim 1 <= @known.podium.size <= places and @known.podium[0] == @known.bracket.champion
-  claim @known.rematches_spent() <= allowance(@known.bracket.rounds)
+  claim @known.rematches_spent() <= allowance(@known.bracket.rounds, @known.witnesses.leads.size)
+  claim @known.witnesses.heard <= @known.witnesses.found <= @known.witnesses.leads.size
   // No move changes a strength, or takes back a result, a place or a rematch that was spent.
   claim every method {
     @strengths == old @strengths
@@ -51,7 +64,10 @@ spec fn is_the_true_top(podium: [Contestant], strengths: [Int]) -> Bool {
 }
 
 // With care, each place has at most one contender for each round, and a rematch rules out one.
-pub fn allowance(rounds: Rounds) -> Size { (places - 1) * (rounds - 1) }
+// A testimony can rule out all of its picks but one, and so stands in for that many rematches.
+pub fn allowance(rounds: Rounds, witnesses: Size = 0) -> Int {
+  (places - 1) * (rounds - 1) - witnesses * (max_picks - 1)
+}
 
 pub fn Game.new(rounds: Rounds, take strengths: List<Int>) -> Game {
   require strengths.size == field_size(rounds)
@@ -68,23 +84,36 @@ pub fn Game.new(rounds: Rounds, take strengths: List<Int>) -> Game {
   Game { strengths: Frozen.of(strengths), known }
 }
 
-pub fn Game.rematches_left(self) -> Size {
-  allowance(@known.bracket.rounds) - @known.rematches_spent()
+// Returns the same tournament with these witnesses hidden in it, and so with fewer rematches.
+pub fn with_witnesses(take game: Game, take leads: List<Lead>) -> Game {
+  require game.known.findings.is_empty() and not game.is_over()
+  require allowance(game.known.bracket.rounds, leads.size) >= 0
+
+  Game { ..game, known: Evidence { ..game.known, witnesses: Witnesses { leads } } }
 }
 
-// Returns none while the game goes on. It does so after the last rematch if a place can be claimed.
+pub fn Game.rematches_left(self) -> Size {
+  allowance(@known.bracket.rounds, @known.witnesses.leads.size) - @known.rematches_spent()
+}
+
+// Returns none while the game goes on. It does so after the last rematch if a place can be claimed,
+// or a witness has yet to testify.
 pub fn Game.outcome(self) -> Outcome? {
   claim (result == :solved) == (@known.podium.size == 4)
 
-  // Nobody is stopped who still has a rematch, or a place that she could claim.
+  // Nobody is stopped who still has a rematch, a witness, or a place that she could claim.
   claim if result == :out_of_rematches {
-    @rematches_left() == 0 and every who: Contestant { not @known.rules_out_all_but(who) }
+    @rematches_left() == 0
+      and @known.witnesses.heard == @known.witnesses.leads.size
+      and every who: Contestant { not @known.rules_out_all_but(who) }
   }
 
   claim if result == :gave_up { @has_given_up }
 
   // Nor is anyone left in a game where she has no move.
-  claim if result is none and @rematches_left() == 0 {
+  claim if result is none
+      and @rematches_left() == 0
+      and @known.witnesses.heard == @known.witnesses.leads.size {
     every a: Contestant, b: Contestant {
       if @known.contends(a) and @known.contends(b) { a == b }
     }
@@ -92,8 +121,8 @@ pub fn Game.outcome(self) -> Outcome? {
 
   if @known.podium.size == places { return :solved }
   if @has_given_up { return :gave_up }
-  if @rematches_left() == 0 and @known.contenders().size > 1 { return :out_of_rematches }
-  none
+  if @rematches_left() > 0 or not @known.witnesses.have_all_testified() { return none }
+  if @known.contenders().size > 1 { :out_of_rematches } else { none }
 }
 
 pub fn Game.is_over(self) -> Bool { @outcome() is not none }
@@ -125,7 +154,7 @@ pub spec fn Game.is_true_of_rematch(self, reason: Refusal, a: Contestant, b: Con
     :already_known(foregone) =>
       foregone.is_between(a, b) and @known.shows_stronger(foregone.winner, foregone.loser)
     :no_rematches_left => @rematches_left() == 0
-    :ruled_out(_, _) | :not_proved(_) => false
+    else => false
   }
 }
 
@@ -160,6 +189,45 @@ pub fn Game.rematch(edit self, a: Contestant, b: Contestant) -> Rematch {
   played
 }
 
+// Finds the witness of the open lead, if that's who this is.
+pub fn Game.find_witness(edit self, who: Contestant) {
+  if @is_over() { fail Refusal.game_over }
+  lead = @known.witnesses.open_lead() else fail Refusal.no_lead_left
+  if who != lead.witness { fail Refusal.not_the_witness(who) }
+
+  @known.witnesses.found += 1
+}
+
+// Fails unless a witness may be asked about all of these at once.
+pub fn Game.check_picks(self, picks: [Contestant]) {
+  require every who in picks { who < @known.size() }
+
+  if @is_over() { fail Refusal.game_over }
+  for who in picks {
+    if @known.podium.has(who) { fail Refusal.already_placed(who) }
+    if @known.ruled_out_by(who).first() is some(winner) { fail Refusal.ruled_out(who, winner) }
+  }
+
+  if picks.size > max_picks { fail Refusal.too_many_picks }
+}
+
+// Has the witness who has waited longest put these contenders in order.
+pub fn Game.testify(edit self, picks: [Contestant]) -> Testimony {
+  require every at, who in picks { who < @known.size() and not picks[..at].has(who) }
+
+  @check_picks(picks)
+  if @known.witnesses.waiting() == 0 { fail Refusal.no_witness_waiting }
+  if picks.size < 2 { fail Refusal.too_few_picks }
+
+  var order = copy picks
+  order.sort_by_int(who => @strengths.value[who])
+  order.reverse()
+  witness = @known.witnesses.leads[@known.witnesses.heard].witness
+  @known.findings.append(findings_from(order))
+  @known.witnesses.heard += 1
+  Testimony { witness, order }
+}
+
 pub spec fn Game.is_true_of_placing(self, reason: Refusal, nominee: Contestant) -> Bool {
   match reason {
     :game_over => @is_over()
@@ -167,7 +235,7 @@ pub spec fn Game.is_true_of_placing(self, reason: Refusal, nominee: Contestant) 
     :ruled_out(who, winner) =>
       who == nominee and @known.has_beaten(winner, who) and not @known.podium.has(winner)
     :not_proved(rival) => rival != nominee and @known.contends(rival) and @known.contends(nominee)
-    :same_contestant | :already_known(_) | :no_rematches_left => false
+    else => false
   }
 }
 

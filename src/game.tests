@@ -4,7 +4,7 @@ import ./bracket { full_rounds }
 // The true order begins 2, 3, 1, 6. The champion, 2, beat 3 in the first round and 6 in the final.
 fn eight() -> Game { Game.new(3, [3, 5, 7, 6, 0, 1, 4, 2]) }
 
-expect allowance(full_rounds) == 39
+expect allowance(full_rounds) == 39 and allowance(full_rounds, 6) == 15
 
 test "a first-round loser is proved to be second" {
   var game = eight()
@@ -109,4 +109,59 @@ test "a placing is accepted just when every possible order agrees" (seed: u32) {
       })
     }
   }
+}
+
+// The champion, 63, beat 62, 61, 59, 55, 47 and 31, from the strongest down. With the witnesses, 1
+// and 9, there are seven rematches.
+fn sixty_four() -> Game {
+  leads = [1, 9].map(witness => Lead { witness, section: 0, round: 2, details: [] })
+  with_witnesses(Game.new(6, List.filled_by(64, who => who)), leads)
+}
+
+test "witnesses are found in the order of their leads" {
+  var game = sixty_four()
+  expect game.find_witness(9) fails :not_the_witness(9)
+  game.find_witness(1)
+  expect game.find_witness(1) fails :not_the_witness(1)
+  game.find_witness(9)
+  expect game.find_witness(9) fails :no_lead_left
+  expect game.known.witnesses.waiting() == 2 and game.rematches_left() == 7
+}
+
+test "each witness who was found testifies once, about two to five contenders" {
+  var game = sixty_four()
+  expect game.testify([31, 47]) fails :no_witness_waiting
+  game.find_witness(1)
+  expect game.testify([]) fails :too_few_picks
+  expect game.testify([31]) fails :too_few_picks
+  expect game.testify([62, 61, 59, 55, 47, 31]) fails :too_many_picks
+  expect game.testify([31, 63]) fails :already_placed(63)
+  expect game.testify([31, 30]) fails :ruled_out(30, 31)
+
+  expect game.testify([47, 61, 31, 59, 55]) == Testimony { witness: 1, order: [61, 59, 55, 47, 31] }
+  expect game.known.contenders() == [61, 62] and game.rematches_left() == 7
+  expect game.rematch(31, 61) fails :already_known(Rematch { winner: 61, loser: 31 })
+  expect game.testify([61, 62]) fails :no_witness_waiting
+
+  game.find_witness(9)
+  game.give_up()
+  expect game.testify([61, 62]) fails :game_over
+  expect game.find_witness(9) fails :game_over
+}
+
+test "without rematches, the game is lost only when the last witness has testified" {
+  var game = sixty_four()
+  for pair in 0..7 { _ = game.rematch(4 * pair, 4 * pair + 2) }
+  expect game.rematch(61, 62) fails :no_rematches_left
+  game.find_witness(1)
+  _ = game.testify([31, 47])
+  game.find_witness(9)
+  expect game.outcome() is none
+
+  var thrifty = copy game
+  _ = thrifty.testify([62, 61, 59, 55, 47])
+  expect thrifty.outcome() is none
+
+  _ = game.testify([62, 61, 59, 55])
+  expect game.outcome() == :out_of_rematches
 }

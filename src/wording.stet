@@ -1,7 +1,10 @@
 // How the game puts things into words.
 import ./advice { Advice }
+import ./bracket { Bracket }
 import ./evidence { Evidence, Rematch }
 import ./game { Refusal, places }
+import ./leads { Clue, head_of }
+import ./witnesses { max_picks }
 
 pub const opening = "Silver went to the losing finalist. But who else lost only to the champion? Press 1 for the champion's record."
 
@@ -43,10 +46,32 @@ pub fn refusal(names: [Text], known: Evidence, reason: Refusal) -> Text {
     :same_contestant => "A rematch takes two. It's called off."
     :already_placed(who) => "{names[who]} already has a place."
     :already_known(foregone) => "The results already show that {names[foregone.winner]} is stronger than {names[foregone.loser]}. No rematch was spent."
+    :no_rematches_left if known.contenders().size > 1 =>
+      "There are no rematches left, but a witness has yet to testify."
     :no_rematches_left => "There are no rematches left, but you can still claim {place}."
     :ruled_out(who, winner) =>
       "{names[who]} can't be {place}, having lost to {names[winner]}, who has no place yet."
     :not_proved(rival) => "The committee isn't convinced. For all that the results show, {names[rival]} could be {place}."
+    :no_lead_left => "There's no lead left. You've found every witness."
+    :not_the_witness(who) => {
+      lead = known.witnesses.open_lead() else panic("she was checked against the open lead")
+      clue =
+        lead.failed_clue(known.bracket.value, names, who) else panic("a lead fits only its witness")
+      "{names[who]} doesn't fit the lead: {mismatch(names, known.bracket.value, clue)}."
+    }
+    :no_witness_waiting => "No witness is waiting to testify."
+    :too_few_picks => "A witness needs at least two picks to put in order. Press a on a contender."
+    :too_many_picks => "A witness can put only {max_picks} in order. Press a on a pick to drop it."
+  }
+}
+
+fn mismatch(names: [Text], bracket: Bracket, clue: Clue) -> Text {
+  match clue {
+    :section(section) => "she isn't in {names[head_of(bracket, section)]}'s section"
+    :exit_round(round) => "she didn't go out in round {round}"
+    :first_name(name) => "her first name isn't {name}"
+    :victim_surname(name) => "she beat nobody with the surname {name} in the tournament"
+    :conqueror_exit_round(round) => "her conqueror didn't go out in round {round}"
   }
 }
 
