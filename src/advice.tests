@@ -2,23 +2,29 @@ import random
 import ./bracket { Rounds, full_rounds }
 import ./draw
 import ./evidence { Rematch }
-import ./game { Game }
+import ./game { Game, with_witnesses }
+import ./leads { Lead }
 
 fn dealt(seed: Int, rounds: Rounds) -> Game {
   var rng = random.new(seed)
   Game.new(rounds, draw.deal(edit rng, rounds))
 }
 
-fn played_out(take game: Game, choose: fn(Evidence) -> Advice) -> Game {
-  while not game.is_over() {
-    match choose(game.known) {
-      :award(who) => game.award(who)
-      :rematch(a, b) => _ = game.rematch(a, b)
-    }
-  }
-
+fn played_out(take game: Game, choose: fn(Game) -> Advice) -> Game {
+  while not game.is_over() { follow(edit game, choose(game)) }
   game
 }
+
+fn follow(edit game: Game, advice: Advice) {
+  match advice {
+    :award(who) => game.award(who)
+    :rematch(a, b) => _ = game.rematch(a, b)
+    :find_witness(who) => game.find_witness(who)
+    :testimony(picks) => _ = game.testify(picks)
+  }
+}
+
+fn hint_for(game: Game) -> Advice { advise(game.known, game.rematches_left()) }
 
 fn first_two_by(known: Evidence, key: fn(Contestant) -> Int) -> Advice {
   queue = known.contenders().sorted_by(key)
@@ -27,21 +33,23 @@ fn first_two_by(known: Evidence, key: fn(Contestant) -> Int) -> Advice {
 
 test "the advice starts with those who went out first" {
   var game = Game.new(3, [3, 5, 7, 6, 0, 1, 4, 2])
-  expect advise(game.known) == :rematch(3, 1)
+  expect hint_for(game) == :rematch(3, 1)
   _ = game.rematch(3, 1)
-  expect advise(game.known) == :rematch(3, 6)
+  expect hint_for(game) == :rematch(3, 6)
   _ = game.rematch(3, 6)
-  expect advise(game.known) == :award(3)
+  expect hint_for(game) == :award(3)
 }
 
 test "following the advice solves a game of any size" {
-  expect played_out(dealt(each(0..5), each(2..=full_rounds)), advise).outcome() == :solved
+  expect played_out(dealt(each(0..5), each(2..=full_rounds)), hint_for).outcome() == :solved
 }
 
 test "pairing those with the fewest wins, as the help page suggests, works too" {
   for seed in 0..40 {
-    game =
-      played_out(dealt(seed, full_rounds), known => first_two_by(known, who => known.wins(who)))
+    game = played_out(
+      dealt(seed, full_rounds),
+      now => first_two_by(now.known, who => now.known.wins(who)),
+    )
     expect game.outcome() == :solved
   }
 }
@@ -49,8 +57,10 @@ test "pairing those with the fewest wins, as the help page suggests, works too" 
 test "a player who starts with the big names usually runs out of rematches" {
   var losses = 0
   for seed in 0..40 {
-    game =
-      played_out(dealt(seed, full_rounds), known => first_two_by(known, who => -known.wins(who)))
+    game = played_out(
+      dealt(seed, full_rounds),
+      now => first_two_by(now.known, who => -now.known.wins(who)),
+    )
     if game.outcome() == :out_of_rematches { losses += 1 }
   }
 
@@ -61,9 +71,9 @@ type SmallRounds = Int where 2 <= it <= 8
 
 test "pairing by fewest wins works however ties are broken" (seed: u32, rounds: SmallRounds) {
   var rng = random.new(seed), tie_breaks = List.filled_by(256, at => at)
-  game = played_out(dealt(seed, rounds), known => {
+  game = played_out(dealt(seed, rounds), now => {
     rng.shuffle(edit tie_breaks)
-    first_two_by(known, who => 256 * known.wins(who) + tie_breaks[who])
+    first_two_by(now.known, who => 256 * now.known.wins(who) + tie_breaks[who])
   })
 
   expect game.outcome() == :solved
@@ -86,7 +96,8 @@ fn worst_case(known: Evidence) -> WorstCase {
     return worst_case(Evidence { ..known, podium: known.podium + [who] })
   }
 
-  advice = advise(known)
+  left = 3 * (known.bracket.rounds - 1) - known.rematches_spent()
+  advice = advise(known, max(left, 0))
   var costs = List<Int>(), advised: Int? = none
   for at, a in contenders {
     for b in contenders[..at] {
@@ -103,7 +114,6 @@ fn worst_case(known: Evidence) -> WorstCase {
     by_advice: advised else panic("the advice is to match two contenders"),
   }
 
-  left = 3 * (known.bracket.rounds - 1) - known.rematches_spent()
   if worst.by_best_play <= left { expect worst.by_advice <= left }
   worst
 }
@@ -115,4 +125,41 @@ fn worst_case_after(known: Evidence, winner: Contestant, loser: Contestant) -> W
 test "whichever contenders have met so far, the advice is sure to win if any pairing is" {
   rounds = each(3, 4)
   expect worst_case(dealt(each(0..3), rounds).known).by_best_play == 3 * (rounds - 1)
+}
+
+// The advice doesn't read a lead's clues, so these witnesses are just the first in the draw.
+fn with_some_witnesses(take game: Game, count: Int) -> Game {
+  with_witnesses(game, List.filled_by(count, witness => Lead {
+    witness,
+    section: 0,
+    round: 1,
+    details: [],
+  }))
+}
+
+test "the advice calls for a witness while five contend, and for a rematch after that" {
+  // The champion, 63, beat 62, 61, 59, 55, 47 and 31 in that order.
+  var game = with_some_witnesses(Game.new(6, List.filled_by(64, who => who)), 2)
+  for advice in [
+    Advice.find_witness(0),
+    :testimony([62, 61, 59, 55, 47]),
+    :rematch(62, 31),
+    :award(62),
+  ] {
+    expect hint_for(game) == advice
+    follow(edit game, advice)
+  }
+}
+
+test "with no rematch left, the advice is to ask a witness about however many contend" {
+  var game = with_some_witnesses(Game.new(4, List.filled_by(16, who => who)), 2)
+  expect hint_for(game) == :rematch(14, 13)
+  _ = game.rematch(14, 13)
+  expect hint_for(game) == :find_witness(0)
+  game.find_witness(0)
+  expect hint_for(game) == :testimony([14, 11, 7])
+}
+
+test "following the advice solves a game with six witnesses" {
+  expect played_out(with_some_witnesses(dealt(each(0..40), 14), 6), hint_for).outcome() == :solved
 }

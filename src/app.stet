@@ -130,15 +130,15 @@ pub fn App.give_hint(edit self) {
   if @game.is_over() { return @refuse(:game_over) }
 
   proof someone_contends(@game)
-  hint = advise(@game.known)
-  (first, last) = match hint {
-    :award(who) => (who, who)
-    :rematch(a, b) => (a, b)
+  hint = advise(@game.known, @game.rematches_left())
+  named: List<Contestant> = match hint {
+    :award(who) | :find_witness(who) => [who]
+    :rematch(a, b) => [a, b]
+    :testimony(picks) => picks
   }
 
-  @marks.push_unique(first)
-  @marks.push_unique(last)
-  @select_on_shortlist(first)
+  for who in named { @marks.push_unique(who) }
+  @select_on_shortlist(named[0])
   @challenger = none
   @hints.push_unique(hint)
   @say(:plain, wording.hint(@names.value, @game.known, hint))

@@ -14,7 +14,7 @@ pub type Pick = (Contestant, Contestant)
 
 // She has a pick for each rematch. She plays it if it's careful, and otherwise takes a hint. So the
 // picks cover every way to break ties, and every mix of her own moves with hints.
-fn next_move(known: Evidence, picks: [Pick]) -> Advice {
+fn next_move(known: Evidence, rematches_left: Size, picks: [Pick]) -> Advice {
   proved require any who: Contestant { known.contends(who) }
   claim if picks.get(known.findings.size) is some((a, b)) and have_fewest_wins(known, a, b) {
     result == :rematch(a, b)
@@ -25,12 +25,15 @@ fn next_move(known: Evidence, picks: [Pick]) -> Advice {
     every other: Contestant { known.contends(other) == (other == who) }
   }
 
-  (a, b) = picks.get(known.findings.size) else return advise(known)
+  (a, b) = picks.get(known.findings.size) else return advise(known, rematches_left)
   contenders = known.contenders()
-  if a == b or not contenders.has(a) or not contenders.has(b) { return advise(known) }
+  if a == b or not contenders.has(a) or not contenders.has(b) {
+    return advise(known, rematches_left)
+  }
+
   most_wins = max(known.wins(a), known.wins(b))
   if contenders.any(who => who != a and who != b and known.wins(who) < most_wins) {
-    return advise(known)
+    return advise(known, rematches_left)
   }
 
   :rematch(a, b)
@@ -53,7 +56,7 @@ pub fn play_carefully(rounds: Rounds, take strengths: List<Int>, picks: [Pick] =
 
     spec before = game.known
     proof someone_contends(game)
-    match next_move(game.known, picks) {
+    match next_move(game.known, game.rematches_left(), picks) {
       :award(who) => {
         // A lone contender can be placed, even if no rematch is left.
         prove game.known.contends(who) and game.known.rules_out_all_but(who)
@@ -69,6 +72,8 @@ pub fn play_carefully(rounds: Rounds, take strengths: List<Int>, picks: [Pick] =
         proof rematch_stays_on_track(before, game.known, ladder, played)
         spec ladder = ladder_after_rematch(before, ladder, played)
       }
+      :find_witness(who) => game.find_witness(who)
+      :testimony(group) => _ = game.testify(group)
     }
   }
 

@@ -220,6 +220,7 @@ test "the hints alone lead to a win, and are counted" {
         _ = player.press("r")
         player.call_from_shortlist(second)
       }
+      :find_witness(_) | :testimony(_) => panic("this game has no witnesses")
     }
   }
 

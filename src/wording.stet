@@ -1,6 +1,6 @@
 // How the game puts things into words.
 import ./advice { Advice }
-import ./bracket { Bracket }
+import ./bracket { Bracket, Contestant }
 import ./evidence { Evidence, Rematch }
 import ./game { Refusal, places }
 import ./leads { Clue, head_of }
@@ -36,7 +36,14 @@ pub fn hint(names: [Text], known: Evidence, advice: Advice) -> Text {
   match advice {
     :award(who) => "Hint: everyone but {names[who]} is ruled out of {place}. Press p on that name."
     :rematch(first, second) => "Hint: rematch {names[first]} and {names[second]}. Either could be {place}, and no other contender has fewer wins."
+    :find_witness(who) => "Hint: {names[who]} fits the lead. Press w on that name."
+    :testimony(picks) =>
+      "Hint: ask a witness about {listed(names, picks)}. No other contender has fewer wins."
   }
+}
+
+pub fn listed(names: [Text], group: [Contestant]) -> Text {
+  group.map(who => copy names[who]).join(", ")
 }
 
 pub fn refusal(names: [Text], known: Evidence, reason: Refusal) -> Text {
