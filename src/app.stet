@@ -4,7 +4,8 @@ import ./advice { Advice, advise }
 import ./bracket { Bracket, Contestant, Rounds, full_rounds }
 import ./camera { Camera, Viewport }
 import ./draw
-import ./game { Game, Refusal, someone_contends }
+import ./game { Game, Refusal, someone_contends, with_witnesses }
+import ./leads
 import ./names
 import ./wording
 
@@ -32,21 +33,31 @@ pub data App {
   hints: List<Advice> = [],
 }
 
-pub fn App.new(draw_number: u32, rounds: Rounds = full_rounds) -> App {
+pub fn App.new(draw_number: u32, rounds: Rounds = full_rounds, has_witnesses: Bool = false) -> App {
   var rng = random.new(draw_number)
   game = Game.new(rounds, draw.deal(edit rng, rounds))
-  App.open(draw_number, edit rng, game)
+  App.open(draw_number, edit rng, game, has_witnesses)
 }
 
 // All that's set up after the deal belongs here, where `secrecy` proves that it gives nothing away.
-pub fn App.open(draw_number: u32, edit rng: Rng, take game: Game) -> App {
-  App {
+pub fn App.open(draw_number: u32, edit rng: Rng, take game: Game, has_witnesses: Bool) -> App {
+  var app = App {
     draw_number,
     names: Frozen.of(names.invent(edit rng, game.known.size())),
     camera: Camera.on(game.known.bracket.value, game.known.bracket.champion),
     game,
   }
+
+  // The leads come last, so that a draw has the same names in both kinds of game.
+  if has_witnesses {
+    app.game = with_witnesses(app.game, leads.invent(edit rng, app.bracket(), app.names.value))
+    app.say(:plain, wording.opening_with_witnesses)
+  }
+
+  app
 }
+
+pub fn App.has_witnesses(self) -> Bool { @game.known.witnesses.are_in_play() }
 
 pub fn App.bracket(self) -> read Bracket { @game.known.bracket.value }
 
@@ -123,6 +134,11 @@ pub fn App.nominate(edit self, who: Contestant) {
   @announce_ending()
 }
 
+pub fn App.find_witness(edit self, who: Contestant) {
+  @game.find_witness(who) catch refusal { return @refuse(refusal) }
+  @say(:good, wording.witness_found(@name(who), @game.known))
+}
+
 // Says what a careful player would do next, and puts those concerned on the shortlist.
 pub fn App.give_hint(edit self) {
   claim identical(@game, old @game)
@@ -161,8 +177,11 @@ fn App.announce_ending(edit self) {
 }
 
 pub fn App.has_work_to_lose(self) -> Bool {
-  not @game.is_over() and (@marks.size > 0 or @game.known.rematches_spent() > 0)
+  not @game.is_over()
+    and (@marks.size > 0 or @game.known.rematches_spent() > 0 or @game.known.witnesses.found > 0)
 }
 
 // Draws with neighboring numbers have nothing in common. The last is followed by the first.
-pub fn App.start_next(edit self) { self = App.new(@draw_number +% 1, @bracket().rounds) }
+pub fn App.start_next(edit self) {
+  self = App.new(@draw_number +% 1, @bracket().rounds, @has_witnesses())
+}

@@ -73,6 +73,7 @@ pub fn play_carefully(rounds: Rounds, take strengths: List<Int>, picks: [Pick] =
         spec ladder = ladder_after_rematch(before, ladder, played)
       }
       :find_witness(who) => game.find_witness(who)
+      // allow(slow-guard): there are at most five picks
       :testimony(group) => _ = game.testify(group)
     }
   }

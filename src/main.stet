@@ -12,7 +12,8 @@ import ./view
 
 // Find the true runners-up of a huge knockout tournament. Press ? in the game for the rules.
 data Options {
-  draw: u32?,  // play the tournament that has this number, and not a random one
+  draw: u32?,       // play the tournament that has this number, and not a random one
+  witnesses: Bool,  // play with fewer rematches, and six witnesses to track down
 }
 
 Options is cli.Cli { draw as "DRAW" }
@@ -43,7 +44,8 @@ fn run_on_screen(edit app: App) -> ui.Ending {
 
 fn main() -> u8 {
   options = cli.read<Options>("really-second") catch e { return cli.report(e) }
-  var app = App.new(options.draw else u32(Random.below(random_draws)))
+  var app =
+    App.new(options.draw else u32(Random.below(random_draws)), has_witnesses: options.witnesses)
   app.dialog = :help
   ending = run_on_screen(edit app) catch e {
     return io.report(1, "really-second: can't use the terminal: {e}")

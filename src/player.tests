@@ -16,12 +16,27 @@ pub const backspace = "\x7f"
 
 pub data Player { app: App, session: ui.Session, frame: Frame }
 
-pub fn Player.new(rounds: Int, size: (Int, Int) = (80, 24), draw_number: u32 = 7) -> Player {
+pub fn Player.new(
+  rounds: Int,
+  size: (Int, Int) = (80, 24),
+  draw_number: u32 = 7,
+  has_witnesses: Bool = false,
+) -> Player {
   Player {
-    app: App.new(draw_number, rounds),
+    app: App.new(draw_number, rounds, has_witnesses),
     session: ui.Session.new(size),
     frame: Frame.new(size),
   }
+}
+
+pub fn Player.with_witnesses(draw_number: u32) -> Player {
+  var player = Player.new(14, draw_number: draw_number, has_witnesses: true)
+  _ = player.press("")
+  player
+}
+
+pub fn Player.named(self, name: Str) -> Int {
+  @app.names.value.find_where(each => each == name) else panic("nobody is called {name}")
 }
 
 // Starts the game again, with the same names and these strengths.
@@ -89,4 +104,14 @@ pub fn Player.pane(self, title: Str) -> List<Text> {
   }
 
   lines
+}
+
+// The one contestant whose name is highlighted.
+pub fn Player.highlighted(self) -> Int {
+  text = "{ui.highlighted_text(@frame).trim()} "
+  [name] = @app.names.value.filter(name => text.contains("{name} ")) else {
+    panic("one name should be highlighted, and not {text}")
+  }
+
+  @app.names.value.find(name) else panic("it's one of the names")
 }

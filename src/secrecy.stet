@@ -30,12 +30,16 @@ pub fn opening_gives_nothing_away(
   rng: Rng,
   one: Game,
   other: Game,
+  has_witnesses: Bool,
 ) -> (App, App) {
   proved require have_the_same_results(one, other)
   claim succeeds and look_alike(result.0, result.1)
 
   var one_rng = copy rng, other_rng = copy rng
-  (App.open(draw_number, edit one_rng, one), App.open(draw_number, edit other_rng, other))
+  (
+    App.open(draw_number, edit one_rng, one, has_witnesses),
+    App.open(draw_number, edit other_rng, other, has_witnesses),
+  )
 }
 
 pub fn nominating_gives_nothing_away(edit one: App, edit other: App, who: Contestant) {

@@ -95,6 +95,22 @@ fn shortlist_remark(app: App, who: Contestant) -> Text {
   app.game.known.wins(who).with_noun("win", "wins")
 }
 
+// The name that the keys would act on. A list brings its row back into range only as it's drawn,
+// which may be after this is called.
+pub fn highlighted(app: App) -> Contestant {
+  if ui.has_focus("record") {
+    record = app.game.known.record_of(app.subject())
+    return record[min(app.record_row, record.size - 1)].opponent
+  }
+
+  if ui.has_focus("shortlist")
+      and app.shortlist().first_items(app.shortlist_row + 1).last() is some(who) {
+    return who
+  }
+
+  app.subject()
+}
+
 fn list_keys(edit app: App, selected: Contestant) {
   if ui.is_pressed(:enter) { app.visit(selected) }
   if ui.is_pressed(:left) { ui.focus("bracket") }
@@ -110,4 +126,6 @@ pub fn contestant_keys(edit app: App, who: Contestant) {
     app.nominate(who)
     if app.game.known.open_place() != open_place { ui.focus("record") }
   }
+
+  if app.has_witnesses() and ui.is_pressed(:char('w')) { app.find_witness(who) }
 }

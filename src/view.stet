@@ -7,6 +7,7 @@ import ./chart
 import ./dialogs
 import ./game { places }
 import ./looks
+import ./search
 import ./sidebar
 import ./wording { ordinal }
 
@@ -14,7 +15,11 @@ import ./wording { ordinal }
 pub fn show(edit app: App) {
   header(app)
   ui.row(height: :fill, () => {
-    bracket_pane(edit app)
+    ui.column(width: :fill, () => {
+      bracket_pane(edit app)
+      if app.has_witnesses() { search.lead_pane(app) }
+    })
+
     ui.column(width: :fixed(sidebar.width), () => {
       sidebar.record_pane(edit app)
       sidebar.shortlist_pane(edit app)

@@ -26,16 +26,6 @@ test "any keys can be pressed on a screen of any size" (columns: u8, rows: u8, c
   }
 }
 
-// The one contestant whose name is highlighted.
-fn Player.highlighted(self) -> Int {
-  text = "{ui.highlighted_text(@frame).trim()} "
-  [name] = @app.names.value.filter(name => text.contains("{name} ")) else {
-    panic("one name should be highlighted, and not {text}")
-  }
-
-  @app.names.value.find(name) else panic("it's one of the names")
-}
-
 fn key(letter: Char) -> Event { :key(:char(letter), :plain) }
 
 // Sends any keys and clicks that the screen listens for, to the end of a game. The model is told

@@ -8,6 +8,8 @@ import ./witnesses { max_picks }
 
 pub const opening = "Silver went to the losing finalist. But who else lost only to the champion? Press 1 for the champion's record."
 
+pub const opening_with_witnesses = "You'll need the witnesses. Find the lead's section among the last sixteen, under Round 11, and go left from there. Press w on whoever fits."
+
 const victories = [
   "flattens", "outlasts", "overpowers", "wears down", "topples", "sees off", "pins",
 ]
@@ -29,6 +31,11 @@ pub fn placing(name: Str, place: Size) -> Text {
   } else {
     "{verdict} So who was {ordinal(place + 1)}? Look at whom {name} beat."
   }
+}
+
+pub fn witness_found(name: Str, known: Evidence) -> Text {
+  next = if known.witnesses.hidden() > 0 { "There's a new lead." } else { "She's the last." }
+  "{name} is a witness, and will wait until you want her. {next}"
 }
 
 pub fn hint(names: [Text], known: Evidence, advice: Advice) -> Text {
