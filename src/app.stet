@@ -27,6 +27,8 @@ pub data App {
   shortlist_row: Size = 0,
   // Who is waiting for an opponent in a rematch.
   challenger: Contestant? = none,
+  // The contenders whom the next witness will be asked about.
+  picks: List<Contestant> = [],
   notice: Notice = Notice { tone: :plain, text: wording.opening },
   dialog: Dialog? = none,
   // The different hints that were given. Asking for the same one again is free.
@@ -116,18 +118,23 @@ pub fn App.call_to_table(edit self, who: Contestant) {
   }
 
   rematch = @game.rematch(challenger, who) catch refusal { return @refuse(refusal) }
+  @picks.clear()
   @select_on_shortlist(rematch.winner)
   @say(:good, wording.rematch(@names.value, @game.known, rematch))
   @announce_ending()
 }
 
-pub fn App.cancel_rematch(edit self) {
+// Drops the picks, and a rematch that's waiting for an opponent.
+pub fn App.cancel(edit self) {
+  if not @picks.is_empty() { @say(:plain, "Nobody is picked now.") }
+  @picks.clear()
   if @challenger.take() is not none { @say(:plain, "The rematch is called off.") }
 }
 
 pub fn App.nominate(edit self, who: Contestant) {
   @challenger = none
   @game.award(who) catch refusal { return @refuse(refusal) }
+  @picks.clear()
   @visit(who)
   @shortlist_row = 0
   @say(:good, wording.placing(@name(who), @game.known.podium.size))
@@ -139,11 +146,35 @@ pub fn App.find_witness(edit self, who: Contestant) {
   @say(:good, wording.witness_found(@name(who), @game.known))
 }
 
-// Says what a careful player would do next, and puts those concerned on the shortlist.
-pub fn App.give_hint(edit self) {
+pub fn App.toggle_pick(edit self, who: Contestant) {
+  if @picks.has(who) {
+    @picks.retain(picked => picked != who)
+    return @say(:plain, "{@name(who)} is no longer picked.")
+  }
+
+  @game.check_picks(@picks + [who]) catch refusal { return @refuse(refusal) }
+  @picks.push(who)
+  @say(:plain, "{@name(who)} is picked. With two to five picks, press t to ask a witness.")
+}
+
+pub fn App.ask_witness(edit self) {
+  // allow(slow-guard): there are at most five picks
+  testimony = @game.testify(@picks) catch refusal { return @refuse(refusal) }
+  @picks.clear()
+  @challenger = none
+  @select_on_shortlist(testimony.order[0])
+  @say(:good, wording.testimony(@names.value, @game.known, testimony))
+  @announce_ending()
+}
+
+// Says what a careful player would do next, and marks those concerned. Returns the first of them.
+pub fn App.give_hint(edit self) -> Contestant? {
   claim identical(@game, old @game)
 
-  if @game.is_over() { return @refuse(:game_over) }
+  if @game.is_over() {
+    @refuse(:game_over)
+    return none
+  }
 
   proof someone_contends(@game)
   hint = advise(@game.known, @game.rematches_left())
@@ -158,6 +189,7 @@ pub fn App.give_hint(edit self) {
   @challenger = none
   @hints.push_unique(hint)
   @say(:plain, wording.hint(@names.value, @game.known, hint))
+  named[0]
 }
 
 fn App.refuse(edit self, refusal: Refusal) {
@@ -166,6 +198,7 @@ fn App.refuse(edit self, refusal: Refusal) {
 
 pub fn App.give_up(edit self) {
   @challenger = none
+  @picks.clear()
   @game.give_up()
   @announce_ending()
 }

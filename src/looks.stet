@@ -19,12 +19,13 @@ pub table of_tone(tone: Tone) -> Style {
 
 const medals = ["★", "²", "³", "⁴"]
 
-// The one character before a name: a place that's proved, a call to the table, or a mark, which is
-// hollow if the contestant is ruled out of the open place.
+// The one character before a name: a place that's proved, a call to the table, a pick, or a mark,
+// which is hollow if the contestant is ruled out of the open place.
 pub fn badge(app: App, who: Contestant) -> Run {
   known = app.game.known
   if known.place_of(who) is some(place) { return Run { text: medals[place - 1], style: gold } }
   if app.challenger == who { return Run { text: "»", style: bad } }
+  if app.picks.has(who) { return Run { text: "●", style: accent } }
   if not app.marks.has(who) { return Run { text: " " } }
   if known.is_contender(who) {
     Run { text: "◆", style: good }

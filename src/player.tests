@@ -115,3 +115,49 @@ pub fn Player.highlighted(self) -> Int {
 
   @app.names.value.find(name) else panic("it's one of the names")
 }
+
+// Moves down the focused list until this name is highlighted.
+fn Player.select_name(edit self, name: Str) {
+  _ = @press(home)
+  for _ in 0..50 {
+    if ui.highlighted_text(@frame).contains("{name} ") { return }
+    _ = @press(down)
+  }
+
+  panic("{name} isn't in the list")
+}
+
+// Asks for a hint and does what it says, going only by the names on the screen.
+pub fn Player.obey_hint(edit self) {
+  _ = @press("h")
+  hint = @notice()
+  if hint.strip_prefix("Hint: everyone but ") is some(rest) {
+    @select_name(rest.cut_text(" is ruled out of ").0)
+    _ = @press("p")
+  } else if hint.strip_suffix(" fits the lead. Press w on that name.") is some(rest) {
+    expect @highlighted() == @named(rest.trim_prefix("Hint: "))
+    _ = @press("w")
+  } else if hint.strip_prefix("Hint: ask a witness about ") is some(rest) {
+    for name in rest.cut('.').0.split_text(", ") {
+      @select_name(name)
+      _ = @press("a")
+    }
+
+    _ = @press("t")
+  } else {
+    pair = hint.strip_prefix("Hint: rematch ") else panic("{hint} isn't a hint")
+    for name in pair.cut('.').0.split_text(" and ") {
+      @select_name(name)
+      _ = @press("r")
+    }
+  }
+}
+
+pub fn Player.expect_to_win_by_hints(edit self) {
+  // That's one move for each rematch in the allowance, and one for each place.
+  for _ in 0..3 * @app.bracket().rounds {
+    if not @app.game.is_over() { @obey_hint() }
+  }
+
+  expect @frame.text().contains("You proved it")
+}

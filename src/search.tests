@@ -1,6 +1,8 @@
 import random
+import ./game { Game, with_witnesses }
+import ./leads { Lead }
 import ./model { Match, Model }
-import ./player { Player, down }
+import ./player { Player, down, escape }
 
 // The pane's title has both counts, so this panics if either is wrong.
 fn Player.lead_lines(self, hidden: Int, waiting: Int) -> List<Text> {
@@ -11,6 +13,11 @@ fn Player.lead_lines(self, hidden: Int, waiting: Int) -> List<Text> {
 fn Player.clues(self, hidden: Int, waiting: Int) -> List<Text> {
   lead = @lead_lines(hidden, waiting)[..2].join(" ")
   lead.trim_prefix("Lead: ").split_text(", ").map(clue => copy clue)
+}
+
+fn Player.picked(self) -> Text? {
+  screen = @frame.text()
+  copy try screen.lines()[@frame.rows - 4].strip_prefix("Picked: ")
 }
 
 // The tournament as a reader of the bracket sees it.
@@ -114,6 +121,14 @@ test "all six are found from the leads on the screen, and each refusal is true" 
   expect player.press("w").contains("2nd: 14 contenders")
   expect player.notice() == "There's no lead left. You've found every witness."
   expect player.lead_lines(0, 6)[0] == "No lead is open."
+
+  // In draw 12 that's Zara Tangan.
+  first_victim = reader.model.matches.first_where(
+    each => each.winner == reader.model.podium[0]
+  )?.loser else panic("the champion won a match")
+  player.press_on(first_victim, "at")
+  expect player.notice().starts_with("A witness needs at least two picks")
+  expect player.lead_lines(0, 6).size == 2 and player.picked() == reader.names[first_victim]
   expect player.press("q").contains("Quit?") and not player.session.has_quit()
 }
 
@@ -150,4 +165,77 @@ test "n stays in a game with witnesses" {
   screen = player.press("hwgy" + each("n", "\rn"))
   expect screen.contains("draw 13") and screen.contains("Rematches left: 15")
   expect player.clues(6, 0) == Player.with_witnesses(13).clues(6, 0)
+}
+
+fn Player.find_next_witness(edit self) {
+  lead = @app.game.known.witnesses.open_lead() else panic("a lead is open")
+  @press_on(copy lead.witness, "w")
+}
+
+test "a witness puts five picks in order, and each has then beaten the next" {
+  var player = Player.with_witnesses(12)
+  five = "Zara Tangan, Priya Yarram, Bruno Cobdon, Kai Belham, Iris Hartrey"
+  screen = player.press("1" + "a{down}".repeat(5) + "a")
+  expect player.notice().starts_with("A witness can put only 5 in order.")
+  expect player.picked() == five and screen.contains("●Kai Belham")
+  _ = player.press("t")
+  expect player.notice() == "No witness is waiting to testify." and player.picked() == five
+
+  player.find_next_witness()
+  after = player.press("t")
+  expect player.notice().ends_with(
+    " testifies, strongest first: Priya Yarram, Iris Hartrey, Bruno Cobdon, Kai Belham, Zara Tangan."
+  )
+  expect after.contains("2nd: 10 contenders") and after.contains("Rematches left: 15")
+  expect after.contains("5 hidden, 0 waiting")
+    and player.picked() is none
+    and not after.contains("●")
+
+  wins = five.split_text(", ").map(name => player.app.game.known.wins(player.named(name)))
+  expect wins == [0, 2, 3, 4, 5]
+  player.go_to(player.named("Bruno Cobdon"))
+  record = player.pane("Bruno Cobdon")
+  expect record[0] == "At best 4th"
+    and record[4..] == ["tes lost to Iris Hartrey", "tes beat Kai Belham"]
+
+  player.play(:rematch(player.named("Priya Yarram"), player.named("Zara Tangan")))
+  expect player.notice().starts_with("The results already show that Priya Yarram is stronger")
+  player.press_on(player.named("Iris Hartrey"), "a")
+  expect player.notice()
+    == "Iris Hartrey can't be 2nd, having lost to Priya Yarram, who has no place yet."
+}
+
+test "picks outlast a hint, the help and a refused move, but not Esc, a rematch or giving up" {
+  var player = Player.with_witnesses(12)
+  _ = player.press("1a{down}a{down}aa")
+  expect player.picked() == "Zara Tangan, Priya Yarram"
+  for keys in ["p", "rr", "w", "?", escape, "h", "1r"] {
+    _ = player.press(keys)
+    expect player.app.picks.size == 2
+  }
+
+  _ = player.press(each(escape, "{down}r", "gy\r"))
+  expect player.picked() is none and player.app.picks.is_empty()
+}
+
+test "an accepted placing clears the picks" {
+  var player = Player.with_witnesses(12)
+  while player.app.game.known.contenders().size > 1 { player.obey_hint() }
+  player.press_on(player.named("Priya Yarram"), "a")
+  expect player.picked() == "Priya Yarram"
+  expect player.press("p").contains("2nd Priya Yarram") and player.picked() is none
+}
+
+test "a hint leads to a witness who already has a place" {
+  var player = Player.with_witnesses(12), model = Model.of_draw(12, 14)
+  witness = player.named("Priya Yarram")
+  lead = Lead { witness, section: witness / 1024, round: 2, details: [:first_name("Priya")] }
+  player.app.game = with_witnesses(Game.new(14, model.strengths), [lead])
+  for rival in model.contenders().filter(who => who != witness) {
+    player.play(:rematch(witness, rival))
+  }
+
+  player.play(:nominate(witness))
+  player.obey_hint()
+  expect player.frame.text().contains("0 hidden, 1 waiting")
 }

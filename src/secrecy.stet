@@ -54,8 +54,8 @@ pub fn a_hint_gives_nothing_away(edit one: App, edit other: App) {
   proved require look_alike(one, other)
   claim succeeds and look_alike(one, other)
 
-  one.give_hint()
-  other.give_hint()
+  _ = one.give_hint()
+  _ = other.give_hint()
 }
 
 pub fn a_rematch_tells_only_who_won(edit one: App, edit other: App, who: Contestant) {

@@ -127,5 +127,8 @@ pub fn contestant_keys(edit app: App, who: Contestant) {
     if app.game.known.open_place() != open_place { ui.focus("record") }
   }
 
-  if app.has_witnesses() and ui.is_pressed(:char('w')) { app.find_witness(who) }
+  if app.has_witnesses() {
+    if ui.is_pressed(:char('w')) { app.find_witness(who) }
+    if ui.is_pressed(:char('a')) { app.toggle_pick(who) }
+  }
 }

@@ -9,7 +9,7 @@ import ./game { places }
 import ./looks
 import ./search
 import ./sidebar
-import ./wording { ordinal }
+import ./wording { listed, ordinal }
 
 // This runs again after every key, so the state changes only inside handlers.
 pub fn show(edit app: App) {
@@ -27,11 +27,22 @@ pub fn show(edit app: App) {
   })
 
   common_keys(edit app)
+  if not app.picks.is_empty() {
+    ui.label("Picked: {listed(app.names.value, app.picks)}", style: looks.accent)
+  }
+
   ui.column(
     height: :fixed(2),
     () => ui.text(app.notice.text, style: looks.of_tone(app.notice.tone)),
   )
-  if app.game.is_over() { key_line(keys_afterward) } else { key_line(keys_in_play) }
+  if app.game.is_over() {
+    key_line(keys_afterward)
+  } else if app.has_witnesses() {
+    key_line(keys_with_witnesses)
+  } else {
+    key_line(keys_in_play)
+  }
+
   if app.dialog is some(dialog) { dialogs.show(edit app, dialog) }
 }
 
@@ -44,16 +55,13 @@ fn common_keys(edit app: App) {
   }
 
   if ui.is_pressed(:backspace) { app.go_back() }
-  if ui.is_pressed(:escape) { app.cancel_rematch() }
+  if ui.is_pressed(:escape) { app.cancel() }
+  if app.has_witnesses() and ui.is_pressed(:char('t')) { app.ask_witness() }
   if app.game.is_over() {
     if ui.is_pressed(:char('v')) { app.dialog = :verdict }
     if ui.is_pressed(:char('n')) { app.start_next() }
   } else {
-    if ui.is_pressed(:char('h')) {
-      app.give_hint()
-      ui.focus("shortlist")
-    }
-
+    if ui.is_pressed(:char('h')) { take_hint(edit app) }
     if ui.is_pressed(:char('g')) { app.dialog = :confirm_giving_up }
   }
 
@@ -61,11 +69,33 @@ fn common_keys(edit app: App) {
   if ui.is_pressed(:char('q')) { dialogs.ask_to_quit(edit app) }
 }
 
+fn take_hint(edit app: App) {
+  // A witness may have a place already, and the shortlist leaves out those who do.
+  if app.give_hint() is some(who) and app.game.known.podium.has(who) {
+    app.visit(who)
+    ui.focus("bracket")
+  } else {
+    ui.focus("shortlist")
+  }
+}
+
 const keys_in_play = [
   ("+-", "zoom"),
   ("tab", "pane"),
   ("enter", "follow"),
   ("space", "mark"),
+  ("r", "rematch"),
+  ("p", "place"),
+  ("h", "hint"),
+  ("?", "help"),
+]
+
+const keys_with_witnesses = [
+  ("+-", "zoom"),
+  ("tab", "pane"),
+  ("w", "find"),
+  ("a", "pick"),
+  ("t", "testify"),
   ("r", "rematch"),
   ("p", "place"),
   ("h", "hint"),

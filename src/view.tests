@@ -219,42 +219,6 @@ test "the hints alone lead to a win, and are counted" {
   expect screen.contains("and {player.app.game.known.rematches_spent() + 3} hints")
 }
 
-// Moves down the focused list until this name is highlighted.
-fn Player.select_name(edit self, name: Str) {
-  _ = @press(home)
-  for _ in 0..50 {
-    if ui.highlighted_text(@frame).contains("{name} ") { return }
-    _ = @press(down)
-  }
-
-  panic("{name} isn't in the list")
-}
-
-// Asks for a hint and does what it says, going only by the names on the screen.
-fn Player.obey_hint(edit self) {
-  _ = @press("h")
-  hint = @notice()
-  if hint.strip_prefix("Hint: everyone but ") is some(rest) {
-    @select_name(rest.cut_text(" is ruled out of ").0)
-    _ = @press("p")
-  } else {
-    pair = hint.strip_prefix("Hint: rematch ") else panic("{hint} isn't a hint")
-    for name in pair.cut('.').0.split_text(" and ") {
-      @select_name(name)
-      _ = @press("r")
-    }
-  }
-}
-
-fn Player.expect_to_win_by_hints(edit self) {
-  // That's one move for each rematch in the allowance, and one for each place.
-  for _ in 0..3 * @app.bracket().rounds {
-    if not @app.game.is_over() { @obey_hint() }
-  }
-
-  expect @frame.text().contains("You proved it")
-}
-
 fn check_hints(draw_number: u32, rounds: Int) {
   var player = Player.new(rounds, draw_number: draw_number)
   player.expect_to_win_by_hints()

@@ -2,7 +2,7 @@
 import ./advice { Advice }
 import ./bracket { Bracket, Contestant }
 import ./evidence { Evidence, Rematch }
-import ./game { Refusal, places }
+import ./game { Refusal, Testimony, places }
 import ./leads { Clue, head_of }
 import ./witnesses { max_picks }
 
@@ -36,6 +36,12 @@ pub fn placing(name: Str, place: Size) -> Text {
 pub fn witness_found(name: Str, known: Evidence) -> Text {
   next = if known.witnesses.hidden() > 0 { "There's a new lead." } else { "She's the last." }
   "{name} is a witness, and will wait until you want her. {next}"
+}
+
+pub fn testimony(names: [Text], known: Evidence, heard: Testimony) -> Text {
+  report = "{names[heard.witness]} testifies, strongest first: {listed(names, heard.order)}."
+  if known.contenders().size > 1 { return report }
+  "{report} Only the first can be {ordinal(known.open_place())}: press p."
 }
 
 pub fn hint(names: [Text], known: Evidence, advice: Advice) -> Text {
