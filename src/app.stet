@@ -11,7 +11,7 @@ import ./wording
 
 pub type Tone = plain | good | bad
 pub data Notice { tone: Tone, text: Text }
-pub type Dialog = help | verdict | confirm_giving_up | confirm_quitting
+pub type Dialog = help | help_on_witnesses | verdict | confirm_giving_up | confirm_quitting
 
 pub data App {
   draw_number: u32,

@@ -3,7 +3,7 @@ import extra/term_ui as ui
 import extra/tui { Run }
 import ./app { App, Dialog }
 import ./bracket { Contestant }
-import ./game { Outcome, allowance }
+import ./game { Outcome }
 import ./looks
 import ./names { max_name_size }
 import ./prizes
@@ -14,6 +14,7 @@ const wide = 78
 pub fn show(edit app: App, dialog: Dialog) {
   match dialog {
     :help => help(edit app)
+    :help_on_witnesses => help_on_witnesses(edit app)
     :verdict => verdict(edit app)
     :confirm_giving_up => if is_confirmed(edit app, "Give up, and see the answer?") {
       app.give_up()
@@ -40,9 +41,15 @@ const playing_keys = [
   ("q", "quit"),
 ]
 
+const witness_keys = [
+  ("w", "on whoever fits the lead: find her, and open the next lead"),
+  ("a", "pick or unpick a contender. Esc, a rematch or a placing clears the picks"),
+  ("t", "have a waiting witness put your picks in order, strongest first"),
+]
+
 fn help(edit app: App) {
   entrants = app.bracket().size().with_commas()
-  rematches = allowance(app.bracket().rounds)
+  rematches = app.game.allowance()
   ui.dialog("help", "Who was really second?", width: :fixed(wide), gap: 1, () => {
     ui.text(
       "{entrants} arm wrestlers fought a knockout, and silver went to the losing finalist. You "
@@ -53,22 +60,65 @@ fn help(edit app: App) {
       "The stronger always wins, so a loss to anyone who has no place yet rules a wrestler out of "
         + "the next place. The committee accepts a name only when everyone else is ruled out."
     )
-    ui.text(
-      "There are just enough rematches. Those whom the true second beats will be your suspects for "
-        + "third, so match the contenders with fewest wins first."
-    )
+    if app.has_witnesses() {
+      ui.text(
+        "The rematches alone are seldom enough. Six witnesses are hidden in the bracket, and each can "
+          + "put five contenders in order."
+      )
+    } else {
+      ui.text(
+        "There are just enough rematches. Those whom the true second beats will be your suspects for "
+          + "third, so match the contenders with fewest wins first."
+      )
+    }
+
     ui.row(() => {
       key_list(moving_keys)
       key_list(playing_keys)
     })
 
-    ui.label("Press Enter to play.", style: looks.gold)
-    if ui.is_pressed(:enter) or ui.is_pressed(:escape) or ui.is_pressed(:char('?')) {
-      app.dialog = none
+    if app.has_witnesses() {
+      ui.label("Press Space to read about the witnesses, or Enter to play.", style: looks.gold)
+      if ui.is_pressed(:char(' ')) { app.dialog = :help_on_witnesses }
+    } else {
+      ui.label("Press Enter to play.", style: looks.gold)
     }
 
-    if ui.is_pressed(:char('q')) { ask_to_quit(edit app) }
+    leaving_keys(edit app)
   })
+}
+
+fn help_on_witnesses(edit app: App) {
+  ui.dialog("witnesses", "The witnesses", width: :fixed(wide), gap: 1, () => {
+    ui.text(
+      "One lead is open at a time, and fits just one wrestler. It gives her section: the 1,024 from "
+        + "whom one of the last sixteen came, named after that one. It gives the round in which she "
+        + "went out, and one or two of: her first name, the surname of someone she beat in the "
+        + "tournament, and the round in which her conqueror went out."
+    )
+    ui.text(
+      "A witness whom you've found waits. Just once, and for no rematch, she'll put two to five "
+        + "contenders in order. Each has then beaten the next, as in a rematch, and their records "
+        + "show it as \"tes\", for testimony."
+    )
+    ui.text(
+      "While five or more contend, ask about the five with fewest wins. Otherwise match the two with "
+        + "fewest. Hints do the same, and will name a witness. You lose only if two or more contend "
+        + "with no rematch left and all six heard."
+    )
+    key_list(witness_keys)
+    ui.label("Press Space for the other rules, or Enter to play.", style: looks.gold)
+    if ui.is_pressed(:char(' ')) { app.dialog = :help }
+    leaving_keys(edit app)
+  })
+}
+
+fn leaving_keys(edit app: App) {
+  if ui.is_pressed(:enter) or ui.is_pressed(:escape) or ui.is_pressed(:char('?')) {
+    app.dialog = none
+  }
+
+  if ui.is_pressed(:char('q')) { ask_to_quit(edit app) }
 }
 
 fn key_list(keys: [(Str, Str)]) {
@@ -123,7 +173,11 @@ fn verdict(edit app: App) {
         for who in prizes.medalists(app.bracket()) { medal_line(app, who) }
       })
 
-      ui.text(score(app))
+      ui.column(() => {
+        ui.text(score(app))
+        ui.text(word_on_witnesses(app))
+      })
+
       if ui.is_pressed(:enter, help: "explore the bracket") or ui.is_pressed(:escape) {
         app.dialog = none
       }
@@ -174,5 +228,13 @@ fn entry(app: App, rank: Str, who: Contestant, detail: Str) -> Text {
 fn score(app: App) -> Text {
   spent = app.game.known.rematches_spent()
   hints = app.hints.size.with_noun("hint", "hints")
-  "Draw {app.draw_number}: you used {spent} of {spent + app.game.rematches_left()} rematches, and {hints}."
+  "Draw {app.draw_number}: you used {spent} of {app.game.allowance()} rematches, and {hints}."
+}
+
+fn word_on_witnesses(app: App) -> Text {
+  if not app.has_witnesses() {
+    return "For a game in which you have to search, start with --witnesses."
+  }
+
+  "{app.game.known.witnesses.heard.with_noun("witness", "witnesses")} testified."
 }

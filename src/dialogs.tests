@@ -90,3 +90,26 @@ test "the verdict is true of the game's own draws" {
     rounds,
   )
 }
+
+test "the verdict counts the witnesses who testified, or else mentions them" {
+  var plain = Player.new(14), hunt = Player.with_witnesses(12)
+  expect verdict_on(edit plain)[11].ends_with("start with --witnesses.")
+
+  for _ in 0..3 { hunt.obey_hint() }
+  expect verdict_on(edit hunt)[10..] == [
+    "Draw 12: you used 0 of 15 rematches, and 3 hints.",
+    "1 witness testified.",
+    "enter explore the bracket n new tournament q quit",
+  ]
+}
+
+test "with witnesses, the help has a second page, and both fit a small terminal" {
+  var player = Player.with_witnesses(12)
+  first = player.press("?")
+  expect first.contains("only 15 rematches") and first.contains("or Enter to play.")
+
+  second = player.press(" ")
+  expect second.contains("One lead is open") and second.contains("or Enter to play.")
+  expect not (first + second).contains("…") and player.press(" ") == first
+  expect not player.press(" \r").contains("Enter to play")
+}

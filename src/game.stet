@@ -92,9 +92,11 @@ pub fn with_witnesses(take game: Game, take leads: List<Lead>) -> Game {
   Game { ..game, known: Evidence { ..game.known, witnesses: Witnesses { leads } } }
 }
 
-pub fn Game.rematches_left(self) -> Size {
-  allowance(@known.bracket.rounds, @known.witnesses.leads.size) - @known.rematches_spent()
+pub fn Game.allowance(self) -> Int {
+  allowance(@known.bracket.rounds, @known.witnesses.leads.size)
 }
+
+pub fn Game.rematches_left(self) -> Size { @allowance() - @known.rematches_spent() }
 
 // Returns none while the game goes on. It does so after the last rematch if a place can be claimed,
 // or a witness has yet to testify.

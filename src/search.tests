@@ -239,3 +239,75 @@ test "a hint leads to a witness who already has a place" {
   player.obey_hint()
   expect player.frame.text().contains("0 hidden, 1 waiting")
 }
+
+test "the hints win draw 12 with six witnesses and two rematches" {
+  var player = Player.with_witnesses(12), story = List<Text>()
+  while not player.app.game.is_over() {
+    player.obey_hint()
+    notice = player.notice()
+    if notice.contains(" is a witness") {
+      story.push("find")
+    } else if notice.contains(" testifies") {
+      story.push("testimony")
+    } else if notice.contains("concedes") {
+      screen = player.frame.text()
+      story.push(screen.lines()[1].trim_prefix("1st Rex Foxock").trim())
+    } else if not player.app.game.is_over() {
+      story.push(if notice.contains("Yusuf Darrey") { "rematch Yusuf" } else { "rematch" })
+    }
+  }
+
+  expect story.join(", ")
+    == "find, testimony, ".repeat(3)
+      + "rematch Yusuf, 2nd Priya Yarram   3rd: 5 contenders   4th ?, "
+      + "find, testimony, 2nd Priya Yarram   3rd Nico Gardon   4th: 10 contenders, "
+      + "find, testimony, ".repeat(2)
+      + "rematch"
+
+  verdict = player.pane("You proved it")
+  expect verdict[4].starts_with("4th Mei Kelby") and verdict[10].contains("2 of 15 rematches")
+  expect verdict[11] == "6 witnesses testified."
+  screen = player.press("n")
+  expect screen.contains("draw 13")
+    and screen.contains("Rematches left: 15")
+    and screen.contains("6 hidden")
+}
+
+fn Player.two_with_fewest_wins(self) -> (Int, Int) {
+  known = @app.game.known
+  [a, b, ..] = known.contenders().sorted_by(who => known.wins(who)) else panic("two contend")
+  (a, b)
+}
+
+fn Player.match_fewest_wins(edit self, times: Int) {
+  for _ in 0..times {
+    (a, b) = @two_with_fewest_wins()
+    @play(:rematch(a, b))
+  }
+}
+
+test "the game outlasts its rematches, and is lost with the sixth testimony" {
+  var player = Player.with_witnesses(12)
+  player.match_fewest_wins(13)
+  player.play(:nominate(player.named("Priya Yarram")))
+  player.match_fewest_wins(2)
+  screen = player.frame.text()
+  expect screen.contains("3rd: 12 contenders") and screen.contains("Rematches left: 0")
+
+  player.match_fewest_wins(1)
+  expect player.notice() == "There are no rematches left, but a witness has yet to testify."
+  _ = player.press("h")
+  first_witness = player.app.name(player.app.game.known.witnesses.leads[0].witness)
+  expect player.notice() == "Hint: {first_witness} fits the lead. Press w on that name."
+
+  for _ in 0..6 { player.find_next_witness() }
+  for _ in 0..6 {
+    expect player.app.dialog is none
+    (a, b) = player.two_with_fewest_wins()
+    player.press_on(a, "a")
+    player.press_on(b, "at")
+  }
+
+  expect player.pane("Out of rematches")[11] == "6 witnesses testified."
+  expect player.press("\r").contains("3rd: 6 contenders")
+}
