@@ -19,6 +19,15 @@ test "q quits, and the terminal is put back" {
   expect Stdout.out.contains("WHO WAS REALLY SECOND")
 }
 
+test "--witnesses is taken with or without a draw's number" {
+  run_as_written()
+  has_number = each(true, false)
+  Env.arguments = if has_number { ["--witnesses", "12"] } else { ["--witnesses"] }
+  Stdin.after(1s, "q")
+  expect main() == 0 and Stdout.out.contains("only 15 rematches")
+  if has_number { expect Stdout.out.contains("draw 12") }
+}
+
 test "Ctrl-C isn't a success" {
   run_as_written()
   Stdin.after(1s, "\x03")

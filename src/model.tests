@@ -3,14 +3,18 @@
 import random { Rng }
 import ./draw
 
-// A rematch has no round.
-pub data Match { winner: Int, loser: Int, round: Int? }
+// Only the tournament's matches have a round.
+pub data Match { winner: Int, loser: Int, round: Int?, is_testimony: Bool = false }
 
 pub data Model {
   strengths: List<Int>,
   matches: List<Match>,
   podium: List<Int>,
   rematches_left: Int,
+  has_witnesses: Bool = false,
+  hidden: List<Int> = [],
+  waiting: List<Int> = [],
+  picks: List<Int> = [],
 }
 
 pub fn Model.new(take strengths: List<Int>) -> Model {
@@ -27,9 +31,11 @@ pub fn Model.new(take strengths: List<Int>) -> Model {
 }
 
 // The game that the program deals for this number.
-pub fn Model.of_draw(draw_number: u32, rounds: Int) -> Model {
+pub fn Model.of_draw(draw_number: u32, rounds: Int, witnesses: [Int] = []) -> Model {
   var rng = random.new(draw_number)
-  Model.new(draw.deal(edit rng, rounds))
+  model = Model.new(draw.deal(edit rng, rounds))
+  if witnesses.is_empty() { return model }
+  Model { ..model, rematches_left: 15, has_witnesses: true, hidden: witnesses }
 }
 
 fn Model.decide(self, a: Int, b: Int, round: Int?) -> Match {
@@ -71,11 +77,13 @@ pub fn Model.betters(self, who: Int) -> Set<Int> {
   }
 }
 
+pub fn Model.yet_to_testify(self) -> Int { @hidden.size + @waiting.size }
+
 pub fn Model.is_over(self) -> Bool {
-  @podium.size == 4 or (@rematches_left == 0 and @contenders().size > 1)
+  @podium.size == 4 or (@rematches_left == 0 and @yet_to_testify() == 0 and @contenders().size > 1)
 }
 
-pub type Move = rematch(Int, Int) | nominate(Int)
+pub type Move = rematch(Int, Int) | nominate(Int) | find(Int) | pick(Int) | testify
 
 pub type Ruling =
   | played(Match)
@@ -86,11 +94,23 @@ pub type Ruling =
   | no_rematches_left
   | ruled_out(who: Int, beaten_by: Int)
   | not_proved(rivals: List<Int>)
+  | found(Int)
+  | not_the_witness(Int)
+  | no_lead_left
+  | picked(Int)
+  | unpicked(Int)
+  | sixth_pick
+  | testified(witness: Int, order: List<Int>)
+  | nobody_waiting
+  | too_few_picks
 
 pub fn Model.play(edit self, move: Move) -> Ruling {
   match move {
     :rematch(a, b) => @rematch(a, b)
     :nominate(who) => @nominate(who)
+    :find(who) => @find(who)
+    :pick(who) => @pick(who)
+    :testify => @testify()
   }
 }
 
@@ -104,20 +124,59 @@ fn Model.rematch(edit self, a: Int, b: Int) -> Ruling {
   if @rematches_left == 0 { return :no_rematches_left }
   @rematches_left -= 1
   @matches.push(played)
+  @picks = []
   :played(played)
 }
 
-fn Model.nominate(edit self, who: Int) -> Ruling {
+fn Model.why_not_a_contender(self, who: Int) -> Ruling? {
   if @podium.has(who) { return :has_a_place(who) }
   if @matches.first_where(each => each.loser == who and not @podium.has(each.winner))
       is some(loss) {
     return :ruled_out(who, loss.winner)
   }
 
+  none
+}
+
+fn Model.nominate(edit self, who: Int) -> Ruling {
+  if @why_not_a_contender(who) is some(reason) { return reason }
   rivals = @contenders().filter(other => other != who)
   if not rivals.is_empty() { return :not_proved(rivals) }
   @podium.push(who)
+  @picks = []
   :placed(who)
+}
+
+fn Model.find(edit self, who: Int) -> Ruling {
+  if @hidden.is_empty() { return :no_lead_left }
+  if who != @hidden[0] { return :not_the_witness(who) }
+  @waiting.push(@hidden.remove(0))
+  :found(who)
+}
+
+fn Model.pick(edit self, who: Int) -> Ruling {
+  if @picks.find(who) is some(at) { return :unpicked(@picks.remove(at)) }
+  if @why_not_a_contender(who) is some(reason) { return reason }
+  if @picks.size == 5 { return :sixth_pick }
+  @picks.push(who)
+  :picked(who)
+}
+
+fn Model.testify(edit self) -> Ruling {
+  if @waiting.is_empty() { return :nobody_waiting }
+  if @picks.size < 2 { return :too_few_picks }
+  order = @picks.sorted_by(who => @true_place(who))
+  for at in 1..order.size {
+    @matches.push(Match {
+      winner: order[at - 1],
+      loser: order[at],
+      round: none,
+      is_testimony: true,
+    })
+  }
+
+  @picks = []
+  :testified(@waiting.remove(0), order)
 }
 
 // Picks mostly contenders, so that games get somewhere, but also their opponents and anyone at all.
@@ -130,6 +189,14 @@ pub fn Model.random_move(self, edit rng: Rng) -> Move {
     0 => rng.below(@strengths.size)
     1 => if met.winner == first { met.loser } else { met.winner }
     else => contenders[rng.below(contenders.size)]
+  }
+
+  if @has_witnesses and rng.below(5) > 0 {
+    return match rng.below(8) {
+      0 => :find(if @hidden.is_empty() or rng.below(4) == 0 { other } else { @hidden[0] })
+      1 => :testify
+      else => :pick(other)
+    }
   }
 
   match rng.below(5) {

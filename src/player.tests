@@ -2,8 +2,8 @@
 import extra/term_ui as ui
 import extra/tui { Frame }
 import ./app { App }
-import ./game { Game }
-import ./model { Move }
+import ./game { Game, with_witnesses }
+import ./model { Model, Move }
 import ./view
 
 pub const up = "\x1b[A"
@@ -39,9 +39,16 @@ pub fn Player.named(self, name: Str) -> Int {
   @app.names.value.find_where(each => each == name) else panic("nobody is called {name}")
 }
 
-// Starts the game again, with the same names and these strengths.
+// A model of this game as it began. Who its witnesses should be is checked in `search`'s tests.
+pub fn Player.model(self) -> Model {
+  witnesses = @app.game.known.witnesses.leads.map(lead => Int(lead.witness))
+  Model.of_draw(@app.draw_number, @app.bracket().rounds, witnesses)
+}
+
+// Starts the game again, with the same names and leads, and these strengths.
 pub fn Player.redeal(edit self, strengths: [Int]) {
-  @app.game = Game.new(@app.bracket().rounds, strengths)
+  @app.game =
+    with_witnesses(Game.new(@app.bracket().rounds, strengths), @app.game.known.witnesses.leads)
   @go_to(@app.bracket().champion)
 }
 
@@ -67,6 +74,9 @@ pub fn Player.press_on(edit self, who: Int, key: Str) {
 pub fn Player.play(edit self, move: Move) {
   match move {
     :nominate(who) => @press_on(who, "p")
+    :find(who) => @press_on(who, "w")
+    :pick(who) => @press_on(who, "a")
+    :testify => _ = @press("t")
     :rematch(a, b) => {
       @press_on(a, "r")
       if @app.challenger is not none { @press_on(b, "r") }
@@ -160,4 +170,10 @@ pub fn Player.expect_to_win_by_hints(edit self) {
   }
 
   expect @frame.text().contains("You proved it")
+}
+
+// The row above the message, if it lists picks.
+pub fn Player.picked(self) -> Text? {
+  screen = @frame.text()
+  copy try screen.lines()[@frame.rows - 4].strip_prefix("Picked: ")
 }

@@ -15,11 +15,6 @@ fn Player.clues(self, hidden: Int, waiting: Int) -> List<Text> {
   lead.trim_prefix("Lead: ").split_text(", ").map(clue => copy clue)
 }
 
-fn Player.picked(self) -> Text? {
-  screen = @frame.text()
-  copy try screen.lines()[@frame.rows - 4].strip_prefix("Picked: ")
-}
-
 // The tournament as a reader of the bracket sees it.
 data Reader { names: List<Text>, model: Model, losses: Map<Int, Match> }
 

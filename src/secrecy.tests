@@ -16,9 +16,14 @@ fn Twins.expect_one_screen(self) {
 }
 
 // Plays up to `most_moves` in one game, and then the same moves in another that they also fit.
-fn Twins.after(most_moves: Int, rounds: Int, edit rng: Rng) -> Twins {
+fn Twins.after(most_moves: Int, rounds: Int, has_witnesses: Bool, edit rng: Rng) -> Twins {
   draw_number = u32(rng.below(1_000_000))
-  var model = Model.of_draw(draw_number, rounds), moves = List<Move>()
+  var twins = Twins {
+    one: Player.new(rounds, draw_number: draw_number, has_witnesses: has_witnesses),
+    other: Player.new(rounds, draw_number: draw_number, has_witnesses: has_witnesses),
+  }
+
+  var model = twins.one.model(), moves = List<Move>()
   for _ in 0..most_moves {
     move = model.random_move(edit rng)
     var next = model
@@ -26,11 +31,6 @@ fn Twins.after(most_moves: Int, rounds: Int, edit rng: Rng) -> Twins {
     if next.is_over() { break }
     model = next
     moves.push(move)
-  }
-
-  var twins = Twins {
-    one: Player.new(rounds, draw_number: draw_number),
-    other: Player.new(rounds, draw_number: draw_number),
   }
 
   twins.one.redeal(model.strengths)
@@ -77,9 +77,9 @@ fn Twins.wander(edit self, steps: Int, edit rng: Rng) {
   }
 }
 
-fn check_twins(seed: Int, rounds: Int, most_moves: Int) {
+fn check_twins(seed: Int, rounds: Int, most_moves: Int, has_witnesses: Bool = false) {
   var rng = random.new(seed)
-  var twins = Twins.after(most_moves, rounds, edit rng)
+  var twins = Twins.after(most_moves, rounds, has_witnesses, edit rng)
   twins.probe(edit rng)
   twins.wander(60, edit rng)
 }
@@ -90,6 +90,11 @@ test "two games with the same results have the same screens" {
 
 test "two games with the same results have the same screens at full size" {
   check_twins(each(0..2), 14, each(0, 30, 55))
+}
+
+test "two games with the same results and witnesses have the same screens" {
+  set_time_limit(120s)
+  check_twins(1, 14, each(0, 70), has_witnesses: true)
 }
 
 // Without this, the tests above could pass by comparing a game with itself.

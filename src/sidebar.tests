@@ -4,7 +4,14 @@ import ./player { Player }
 
 fn record_in(model: Model, names: [Text], who: Int) -> List<Text> {
   model.matches.filter(each => each.winner == who or each.loser == who).map(each => {
-    occasion = if each.round is some(round) { "R{round}" } else { "re" }
+    occasion = if each.round is some(round) {
+      "R{round}"
+    } else if each.is_testimony {
+      "tes"
+    } else {
+      "re"
+    }
+
     (result, opponent) = if each.winner == who {
       ("beat", each.loser)
     } else {
@@ -13,6 +20,8 @@ fn record_in(model: Model, names: [Text], who: Int) -> List<Text> {
 
     badge = if model.podium.find(opponent) is some(ahead) {
       ["★", "²", "³", "⁴"][ahead]
+    } else if model.picks.has(opponent) {
+      "●"
     } else {
       ""
     }
@@ -35,20 +44,25 @@ fn check_record(edit player: Player, model: Model, who: Int) {
 }
 
 // Makes random moves to the end of a game, and after each reads the records of those concerned.
-fn check_records(draw_number: u32, rounds: Int) {
+fn check_records(draw_number: u32, rounds: Int, has_witnesses: Bool = false) {
   // The screen is tall enough for the record of someone who plays every rematch.
-  var player = Player.new(rounds, (50, 8 * rounds + 6), draw_number)
-  var model = Model.of_draw(draw_number, rounds), rng = random.new(draw_number)
+  var player = Player.new(rounds, (50, 8 * rounds + 6), draw_number, has_witnesses)
+  var model = player.model(), rng = random.new(draw_number)
   while not model.is_over() {
     move = model.random_move(edit rng)
     player.play(move)
-    _ = model.play(move)
+    ruling = model.play(move)
     if model.is_over() { _ = player.press("\r") }
 
     check_record(edit player, model, rng.below(model.strengths.size))
     match move {
       :nominate(who) => check_record(edit player, model, who)
       :rematch(a, b) => for who in [a, b] { check_record(edit player, model, who) }
+      :find(_) | :pick(_) | :testify => {}
+    }
+
+    if ruling is :testified(_, order) {
+      for who in order { check_record(edit player, model, who) }
     }
   }
 }
@@ -56,6 +70,11 @@ fn check_records(draw_number: u32, rounds: Int) {
 test "a record tells the truth about every match" { check_records(u32(each(0..12)), each(2..=5)) }
 
 test "a record tells the truth at full size" { check_records(12, 14) }
+
+test "a record tells the truth about testimony" {
+  set_time_limit(120s)
+  check_records(12, 14, has_witnesses: true)
+}
 
 // The true order is 2, 3, 1, 6, 0, 7, 5, 4.
 test "the shortlist and the header follow the results" {

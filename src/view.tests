@@ -28,16 +28,21 @@ test "any keys can be pressed on a screen of any size" (columns: u8, rows: u8, c
 
 fn key(letter: Char) -> Event { :key(:char(letter), :plain) }
 
-// Sends any keys and clicks that the screen listens for, to the end of a game. The model is told
-// only of r and p, and of the name that was highlighted.
-fn check_keys(draw_number: u32, rounds: Int) {
-  var player = Player.new(rounds, draw_number: draw_number)
-  var model = Model.of_draw(draw_number, rounds), rng = random.new(draw_number)
+// Sends any keys and clicks that the screen listens for, and more often the `favored` keys, to
+// the end of a game or its first testimony. The model is told only of the keys that make a move,
+// and of the name that was highlighted.
+fn check_keys(take player: Player, favored: Str) {
+  var model = player.model(), rng = random.new(player.app.draw_number)
   var marks = Set<Int>()
   _ = player.press("")
-  while not model.is_over() {
+  while not model.is_over() and not model.matches.any(each => each.is_testimony) {
     events = player.session.active_events().filter(event => event != key('g') and event != key('q'))
-    event = if rng.below(4) == 0 { key('r') } else { events[rng.below(events.size)] }
+    event = if favored.char_list().get(rng.below(favored.size + 3)) is some(letter) {
+      key(letter)
+    } else {
+      events[rng.below(events.size)]
+    }
+
     target: Int? = if player.app.dialog is none { player.highlighted() } else { none }
     challenger = copy player.app.challenger
     player.session.send_event(event)
@@ -50,6 +55,13 @@ fn check_keys(draw_number: u32, rounds: Int) {
         expect player.app.challenger == who and screen.contains("»{player.app.name(who)}")
       }
 
+      if model.has_witnesses {
+        if event == key('w') { _ = model.play(:find(who)) }
+        if event == key('a') { _ = model.play(:pick(who)) }
+        if event == key('t') { _ = model.play(:testify) }
+        if event is :key(:escape, _) { model.picks = [] }
+      }
+
       if event == key(' ') and not marks.swap_remove(who) { marks.add(who) }
       if event == key('h') { marks.extend(player.app.marks) }
     }
@@ -59,12 +71,19 @@ fn check_keys(draw_number: u32, rounds: Int) {
     expect known.findings.map(each => (Int(each.winner), Int(each.loser)))
       == rematches.map(each => (each.winner, each.loser))
     expect known.podium == model.podium and player.app.game.is_over() == model.is_over()
+    expect player.app.picks == model.picks and known.witnesses.waiting() == model.waiting.size
     expect player.app.marks.sorted() == marks.keys().sorted()
   }
 }
 
 test "keys act on the highlighted name, and no other key changes the game" {
-  check_keys(u32(each(0..10)), each(2..=4))
+  draw_number = u32(each(0..10))
+  check_keys(Player.new(each(2..=4), draw_number: draw_number), "r")
+}
+
+test "the witnesses' keys act on the highlighted name too" {
+  set_time_limit(120s)
+  check_keys(Player.with_witnesses(u32(each(0..3))), "hwaat")
 }
 
 test "Enter follows a match to the opponent, and Backspace retraces it" {

@@ -41,7 +41,7 @@ pub fn witness_found(name: Str, known: Evidence) -> Text {
 pub fn testimony(names: [Text], known: Evidence, heard: Testimony) -> Text {
   report = "{names[heard.witness]} testifies, strongest first: {listed(names, heard.order)}."
   if known.contenders().size > 1 { return report }
-  "{report} Only the first can be {ordinal(known.open_place())}: press p."
+  "{report} Only the first can be {ordinal(known.open_place())}: press p on her."
 }
 
 pub fn hint(names: [Text], known: Evidence, advice: Advice) -> Text {

@@ -35,6 +35,9 @@ fn true_notices(names: [Text], model: Model, ruling: Ruling) -> List<Text> {
       "The results already show that {names[stronger]} is stronger than {names[weaker]}. "
         + "No rematch was spent.",
     ]
+    :no_rematches_left if model.contenders().size > 1 => [
+      "There are no rematches left, but a witness has yet to testify.",
+    ]
     :no_rematches_left => ["There are no rematches left, but you can still claim {place}."]
     :ruled_out(who, winner) => [
       "{names[who]} can't be {place}, having lost to {names[winner]}, who has no place yet.",
@@ -42,6 +45,49 @@ fn true_notices(names: [Text], model: Model, ruling: Ruling) -> List<Text> {
     :not_proved(rivals) => rivals.map(
       rival => "The committee isn't convinced. For all that the results show, {names[rival]} could be {place}."
     )
+    :found(who) => {
+      next = if model.hidden.is_empty() { "She's the last." } else { "There's a new lead." }
+      ["{names[who]} is a witness, and will wait until you want her. {next}"]
+    }
+    :not_the_witness(who) => ["{names[who]} doesn't fit the lead"]
+    :no_lead_left => ["There's no lead left. You've found every witness."]
+    :picked(who) => ["{names[who]} is picked. With two to five picks, press t to ask a witness."]
+    :unpicked(who) => ["{names[who]} is no longer picked."]
+    :sixth_pick => ["A witness can put only 5 in order. Press a on a pick to drop it."]
+    :testified(witness, order) => {
+      ending = if model.contenders().size == 1 {
+        " Only the first can be {place}: press p on her."
+      } else {
+        ""
+      }
+
+      [
+        "{names[witness]} testifies, strongest first: {order.map(who => copy names[who]).join(", ")}.{ending}",
+      ]
+    }
+    :nobody_waiting => ["No witness is waiting to testify."]
+    :too_few_picks => [
+      "A witness needs at least two picks to put in order. Press a on a contender.",
+    ]
+  }
+}
+
+fn check_hint(player: Player, model: Model) {
+  (names, hint, contenders) = (player.app.names.value, player.notice(), model.contenders())
+  wants_witness = model.yet_to_testify() > 0 and (contenders.size >= 5 or model.rematches_left == 0)
+  if contenders.size == 1 or not wants_witness {
+    expect true_hints(names, model).has(hint)
+  } else if model.waiting.is_empty() {
+    expect hint == "Hint: {names[model.hidden[0]]} fits the lead. Press w on that name."
+    expect player.app.marks.has(model.hidden[0])
+  } else {
+    list = hint.trim_prefix("Hint: ask a witness about ")
+      .trim_suffix(". No other contender has fewer wins.")
+    named = contenders.filter(who => list.split_text(", ").has(names[who]))
+    expect named.size == min(contenders.size, 5) and list.count(", ") == named.size - 1
+    expect named.map(who => model.wins(who)).sorted()
+      == contenders.map(who => model.wins(who)).sorted()[..named.size]
+    expect named.all(who => player.app.marks.has(who))
   }
 }
 
@@ -69,18 +115,29 @@ fn true_hints(names: [Text], model: Model) -> List<Text> {
 }
 
 // Makes random moves to the end of a game. After each, it reads the screen and takes a hint.
-fn check_notices(draw_number: u32, rounds: Int) {
-  var player = Player.new(rounds, draw_number: draw_number)
-  var model = Model.of_draw(draw_number, rounds), rng = random.new(draw_number)
+fn check_notices(draw_number: u32, rounds: Int, has_witnesses: Bool = false) {
+  var player = Player.new(rounds, draw_number: draw_number, has_witnesses: has_witnesses)
+  var model = player.model(), rng = random.new(draw_number)
   loop {
     move = model.random_move(edit rng)
     player.play(move)
     ruling = model.play(move)
     expect player.frame.text().contains("Rematches left: {model.rematches_left}\n")
     if model.is_over() { break }
-    expect true_notices(player.app.names.value, model, ruling).has(player.notice())
+
+    // Which clue she fails is checked in `search`'s tests.
+    notice = player.notice()
+    checked = if ruling is :not_the_witness(_) { notice.cut(':').0 } else { notice[..] }
+    expect true_notices(player.app.names.value, model, ruling).has(checked)
+    if has_witnesses {
+      expect player.frame.text()
+        .contains("{model.hidden.size} hidden, {model.waiting.size} waiting")
+      expect (player.picked() else "")
+        == model.picks.map(who => copy player.app.name(who)).join(", ")
+    }
+
     _ = player.press("h")
-    expect true_hints(player.app.names.value, model).has(player.notice())
+    check_hint(player, model)
   }
 
   title = if model.podium.size == 4 { "You proved it" } else { "Out of rematches" }
@@ -94,6 +151,22 @@ test "the screen tells the truth about every move" (draw_number: u32, rounds: Sm
 }
 
 test "the screen tells the truth about every move at full size" { check_notices(12, 14) }
+
+test "the screen tells the truth about every move with witnesses" {
+  set_time_limit(120s)
+  check_notices(u32(each(0, 1)), 14, has_witnesses: true)
+}
+
+test "the longest testimony fits the screen" {
+  var player = Player.with_witnesses(12)
+  while player.app.game.known.open_place() == 2 { player.obey_hint() }
+  player.obey_hint()
+  five = player.app.game.known.contenders()
+  player.app.names = Frozen.of(List.filled(16_384, copy each("Anya Crowden", "Priya Yarram")))
+  for who in five { player.play(:pick(who)) }
+  player.play(:testify)
+  expect five.size == 5 and player.notice().ends_with("Only the first can be 3rd: press p on her.")
+}
 
 test "after the last rematch, the screen says that a proved place can still be claimed" {
   var player = Player.new(3)
