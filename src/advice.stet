@@ -11,6 +11,14 @@ pub type Advice =
   | find_witness(Contestant)
   | testimony(List<Contestant>)
 
+pub fn Advice.named(self) -> List<Contestant> {
+  match self {
+    :award(who) | :find_witness(who) => [who]
+    :rematch(a, b) => [a, b]
+    :testimony(picks) => picks
+  }
+}
+
 // They're two contenders, and no other has fewer wins than either.
 pub spec fn have_fewest_wins(known: Evidence, a: Contestant, b: Contestant) -> Bool {
   known.contends(a) and known.contends(b) and a != b and every other: Contestant {

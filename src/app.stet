@@ -178,18 +178,18 @@ pub fn App.give_hint(edit self) -> Contestant? {
 
   proof someone_contends(@game)
   hint = advise(@game.known, @game.rematches_left())
-  named: List<Contestant> = match hint {
-    :award(who) | :find_witness(who) => [who]
-    :rematch(a, b) => [a, b]
-    :testimony(picks) => picks
-  }
-
-  for who in named { @marks.push_unique(who) }
+  named = hint.named()
+  @marks = joined(@marks, named)
   @select_on_shortlist(named[0])
   @challenger = none
   @hints.push_unique(hint)
   @say(:plain, wording.hint(@names.value, @game.known, hint))
   named[0]
+}
+
+fn joined(take marks: List<Contestant>, more: [Contestant]) -> List<Contestant> {
+  for who in more { marks.push_unique(who) }
+  marks
 }
 
 fn App.refuse(edit self, refusal: Refusal) {

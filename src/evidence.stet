@@ -21,12 +21,22 @@ pub fn Rematch.finding(self) -> Finding {
 // What a testimony adds: each in its order has beaten the next.
 pub fn findings_from(order: [Contestant]) -> List<Finding> {
   require not order.is_empty()
+  claim result.size == order.size - 1
+  claim every at, finding in result {
+    finding == Finding { winner: order[at], loser: order[at + 1], source: :testimony }
+  }
 
   List.filled_by(order.size - 1, at => Finding {
     winner: order[at],
     loser: order[at + 1],
     source: :testimony,
   })
+}
+
+// The order that gave these findings.
+pub spec fn order_behind(findings: [Finding]) -> [Contestant] {
+  first = findings.first() else return []
+  [first.winner] + findings.map(finding => finding.loser)
 }
 
 pub data Evidence {

@@ -1,7 +1,8 @@
 // The referee. It alone holds the strengths, and it decides rematches, testimony and placings.
 import ./bracket { Bracket, Contestant, Rounds, field_size, play_match }
 import ./evidence {
-  Evidence, Rematch, findings_from, the_best_is_a_contender, the_last_one_left_is_the_best,
+  Evidence, Rematch, findings_from, order_behind, the_best_is_a_contender,
+  the_last_one_left_is_the_best,
 }
 import ./leads { Lead }
 import ./witnesses { Witnesses, max_picks }
@@ -40,6 +41,8 @@ pub type Game {
   claim is_the_true_top(@known.podium, @strengths.value)
   claim 1 <= @known.podium.size <= places and @known.podium[0] == @known.bracket.champion
   claim @known.rematches_spent() <= allowance(@known.bracket.rounds, @known.witnesses.leads.size)
+  // Only those who were found have testified, and there's no more testimony than they could give.
+  claim @known.findings.size <= @known.rematches_spent() + (max_picks - 1) * @known.witnesses.heard
   claim @known.witnesses.heard <= @known.witnesses.found <= @known.witnesses.leads.size
   // No move changes a strength, or takes back a result, a place or a rematch that was spent.
   claim every method {
@@ -47,6 +50,17 @@ pub type Game {
       and @known.bracket == old @known.bracket
       and (old @known.findings).is_prefix_of(@known.findings)
       and (old @known.podium).is_prefix_of(@known.podium)
+  }
+
+  // Nor does one change a lead, or let a witness testify again. All new testimony uses one up.
+  claim every method {
+    identical(@known.witnesses.leads, old @known.witnesses.leads)
+      and @known.witnesses.found >= old @known.witnesses.found
+      and @known.witnesses.heard >= old @known.witnesses.heard
+      and if @known.witnesses.heard == old @known.witnesses.heard {
+        @known.findings.size - @known.rematches_spent()
+          == old @known.findings.size - (old @known).rematches_spent()
+      }
   }
 
   // Once the truth is out, play can't go on.
@@ -88,6 +102,11 @@ pub fn Game.new(rounds: Rounds, take strengths: List<Int>) -> Game {
 pub fn with_witnesses(take game: Game, take leads: List<Lead>) -> Game {
   require game.known.findings.is_empty() and not game.is_over()
   require allowance(game.known.bracket.rounds, leads.size) >= 0
+  claim result.strengths == old game.strengths and result.has_given_up == old game.has_given_up
+  claim identical(result.known, Evidence {
+    ..old game.known,
+    witnesses: Witnesses { leads: old leads },
+  })
 
   Game { ..game, known: Evidence { ..game.known, witnesses: Witnesses { leads } } }
 }
@@ -171,6 +190,7 @@ pub fn Game.rematch(edit self, a: Contestant, b: Contestant) -> Rematch {
   claim if fails { identical(self, old self) }
   claim if fails Refusal(reason) { @is_true_of_rematch(reason, a, b) }
   claim @strengths == old @strengths and @has_given_up == old @has_given_up
+  claim identical(@known.witnesses, old @known.witnesses)
   claim if succeeds {
     (result == Rematch { winner: a, loser: b } or result == Rematch { winner: b, loser: a })
       and @known.findings == old @known.findings + [result.finding()]
@@ -191,8 +211,31 @@ pub fn Game.rematch(edit self, a: Contestant, b: Contestant) -> Rematch {
   played
 }
 
+pub spec fn Game.is_true_of_search(self, reason: Refusal, suspect: Contestant) -> Bool {
+  match reason {
+    :game_over => @is_over()
+    :no_lead_left => @known.witnesses.found == @known.witnesses.leads.size
+    :not_the_witness(who) => who == suspect
+      and @known.witnesses.leads.get(@known.witnesses.found) is some(lead)
+      and lead.witness != who
+    else => false
+  }
+}
+
 // Finds the witness of the open lead, if that's who this is.
 pub fn Game.find_witness(edit self, who: Contestant) {
+  spec before = old @known.witnesses
+  claim succeeds == (not (old self).is_over() and before.leads.get(before.found)?.witness == who)
+  claim if fails { identical(self, old self) }
+  claim if fails Refusal(reason) { @is_true_of_search(reason, who) }
+  claim @strengths == old @strengths and @has_given_up == old @has_given_up
+  claim if succeeds {
+    identical(@known, Evidence {
+      ..old @known,
+      witnesses: Witnesses { ..before, found: before.found + 1 },
+    })
+  }
+
   if @is_over() { fail Refusal.game_over }
   lead = @known.witnesses.open_lead() else fail Refusal.no_lead_left
   if who != lead.witness { fail Refusal.not_the_witness(who) }
@@ -200,9 +243,25 @@ pub fn Game.find_witness(edit self, who: Contestant) {
   @known.witnesses.found += 1
 }
 
+pub spec fn Game.is_true_of_picks(self, reason: Refusal, picks: [Contestant]) -> Bool {
+  match reason {
+    :game_over => @is_over()
+    :already_placed(who) => picks.has(who) and @known.podium.has(who)
+    :ruled_out(who, winner) =>
+      picks.has(who) and @known.has_beaten(winner, who) and not @known.podium.has(winner)
+    :no_witness_waiting => @known.witnesses.heard == @known.witnesses.found
+    :too_few_picks => picks.size < 2
+    :too_many_picks => picks.size > 5
+    else => false
+  }
+}
+
 // Fails unless a witness may be asked about all of these at once.
 pub fn Game.check_picks(self, picks: [Contestant]) {
   require every who in picks { who < @known.size() }
+  claim succeeds
+    == (not @is_over() and picks.size <= 5 and every who in picks { @known.contends(who) })
+  claim if fails Refusal(reason) { @is_true_of_picks(reason, picks) }
 
   if @is_over() { fail Refusal.game_over }
   for who in picks {
@@ -216,6 +275,39 @@ pub fn Game.check_picks(self, picks: [Contestant]) {
 // Has the witness who has waited longest put these contenders in order.
 pub fn Game.testify(edit self, picks: [Contestant]) -> Testimony {
   require every at, who in picks { who < @known.size() and not picks[..at].has(who) }
+
+  spec before = old @known
+  claim succeeds
+    == (not (old self).is_over()
+      and before.witnesses.heard < before.witnesses.found
+      and 2 <= picks.size <= 5
+      and every who in picks { before.contends(who) })
+  claim if fails { identical(self, old self) }
+  claim if fails Refusal(reason) { @is_true_of_picks(reason, picks) }
+  claim @strengths == old @strengths and @has_given_up == old @has_given_up
+
+  // The order is of just the picks, and is true. It says just what the new findings do.
+  claim if succeeds {
+    is_permutation(result.order, picks)
+      and result.order.all_distinct(who => who)
+      and (every at in 1..picks.size {
+        @strengths.value[result.order[at - 1]] > @strengths.value[result.order[at]]
+      })
+      and @known.findings == before.findings + findings_from(result.order)
+      and result.order == order_behind(@known.findings[before.findings.size..])
+      and @known.bracket == before.bracket
+      and @known.podium == before.podium
+  }
+
+  // It uses up the first witness who hadn't testified, and no rematch.
+  claim @known.rematches_spent() == before.rematches_spent()
+  claim if succeeds {
+    result.witness == before.witnesses.leads[before.witnesses.heard].witness
+      and identical(@known.witnesses, Witnesses {
+        ..before.witnesses,
+        heard: before.witnesses.heard + 1,
+      })
+  }
 
   @check_picks(picks)
   if @known.witnesses.waiting() == 0 { fail Refusal.no_witness_waiting }
@@ -247,7 +339,7 @@ pub fn Game.award(edit self, who: Contestant) {
   claim succeeds == (not (old self).is_over() and (old @known).rules_out_all_but(who))
   claim if fails { identical(self, old self) }
   claim if fails Refusal(reason) { @is_true_of_placing(reason, who) }
-  claim @strengths == old @strengths
+  claim @strengths == old @strengths and identical(@known.witnesses, old @known.witnesses)
   claim if succeeds { @known.podium == old @known.podium + [who] }
   claim @known.findings == old @known.findings and @has_given_up == old @has_given_up
 

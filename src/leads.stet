@@ -42,6 +42,11 @@ pub data Lead { witness: Contestant, section: Size, round: Size, details: List<C
 
 // Returns the first clue that `who` doesn't fit, or none if she fits the whole lead.
 pub fn Lead.failed_clue(self, bracket: Bracket, names: [Text], who: Contestant) -> Clue? {
+  claim if result is some(clue) {
+    not clue.fits(bracket, names, who)
+      and (clue == :section(@section) or clue == :exit_round(@round) or @details.has(clue))
+  }
+
   for clue in [Clue.section(@section), :exit_round(@round)] {
     if not clue.fits(bracket, names, who) { return clue }
   }
@@ -67,8 +72,23 @@ const mixes: List<List<Detail>> = [
   [:victim_surname, :conqueror_exit_round],
 ]
 
+// The lead is to someone who went out in its section and round, and not to the champion.
+spec fn Lead.is_to_a_suspect(self, bracket: Bracket) -> Bool {
+  @witness / 1024 == @section
+    and bracket.defeats.get(@witness) is some(some(defeat))
+    and defeat.round == @round
+    and defeat.winner != bracket.champion
+}
+
 pub fn invent(edit rng: Rng, bracket: Bracket, names: [Text]) -> List<Lead> {
   require bracket.rounds == full_rounds and names.size == bracket.size()
+  claim result.size == 6 and result.all_distinct(lead => lead.section)
+  claim every at, lead in result { lead.round == [7, 7, 6, 6, 5, 4][at] }
+  claim every lead in result {
+    lead.is_to_a_suspect(bracket) and 1 <= lead.details.size <= 2
+  }
+
+  claim every lead in result { lead.fits_only_its_witness(bracket, names) }
 
   var section_order: List<Size> = List.filled_by(sections, section => section)
   var mix_order = copy mixes
@@ -92,6 +112,10 @@ fn lead_in(
   round: Size,
   mix: [Detail],
 ) -> Lead {
+  claim result.section == section and result.round == round and result.is_to_a_suspect(bracket)
+  claim result.details.size == mix.size or result.details.size == 1
+  claim result.fits_only_its_witness(bracket, names)
+
   var suspects = bracket.survivors_of(round - 1).filter(who => {
     section_of(who) == section
       and bracket.defeats[who] is some(defeat)

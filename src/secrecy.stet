@@ -1,6 +1,7 @@
 // The proof that strengths stay hidden. Two games that the player can't tell apart, however their
 // strengths differ, open alike. They still can't be told apart after any move, unless it ends them
-// or is a rematch that their strengths decide differently. Nothing calls these functions.
+// or is a rematch or a testimony that their strengths decide differently. Nothing calls these
+// functions.
 import random { Rng }
 import ./app { App }
 import ./bracket { Contestant }
@@ -65,4 +66,29 @@ pub fn a_rematch_tells_only_who_won(edit one: App, edit other: App, who: Contest
 
   one.call_to_table(who)
   other.call_to_table(who)
+}
+
+pub fn searching_gives_nothing_away(edit one: App, edit other: App, who: Contestant) {
+  proved require look_alike(one, other)
+  claim succeeds and look_alike(one, other)
+
+  one.find_witness(who)
+  other.find_witness(who)
+}
+
+pub fn picking_gives_nothing_away(edit one: App, edit other: App, who: Contestant) {
+  proved require look_alike(one, other)
+  claim succeeds and look_alike(one, other)
+
+  one.toggle_pick(who)
+  other.toggle_pick(who)
+}
+
+pub fn a_testimony_tells_only_its_order(edit one: App, edit other: App) {
+  proved require look_alike(one, other)
+  claim succeeds and one.game.known.findings.size == other.game.known.findings.size
+  claim if one.game.known.findings == other.game.known.findings { look_alike(one, other) }
+
+  one.ask_witness()
+  other.ask_witness()
 }
