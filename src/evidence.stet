@@ -93,18 +93,23 @@ pub fn Evidence.is_contender(self, who: Contestant) -> Bool {
   @findings.all(finding => finding.loser != who or @podium.has(finding.winner))
 }
 
+pub spec fn Evidence.contender_count(self) -> Int {
+  range_list(0, @bracket.defeats.size).count(who => @contends(who))
+}
+
 pub fn Evidence.contenders(self) -> List<Contestant> {
   claim every who in result { @contends(who) }
   claim every who in 0..@size() {
     if @contends(who) { result.has(who) }
   }
 
-  claim result.all_distinct(who => who)
+  claim result.all_distinct(who => who) and result.size == @contender_count()
 
   var found = List<Contestant>()
   for who in 0..@size() {
     // They're found in rising order, which is why none comes twice.
     invariant found.all_distinct(each => each) and every earlier in found { earlier < who }
+    invariant found.size == range_list(0, who).count(earlier => @contends(earlier))
 
     if @is_contender(who) { found.push(who) }
   }
