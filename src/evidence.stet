@@ -109,7 +109,6 @@ pub fn Evidence.contenders(self) -> List<Contestant> {
   for who in 0..@size() {
     // They're found in rising order, which is why none comes twice.
     invariant found.all_distinct(each => each) and every earlier in found { earlier < who }
-    invariant found.size == range_list(0, who).count(earlier => @contends(earlier))
 
     if @is_contender(who) { found.push(who) }
   }

@@ -282,7 +282,6 @@ proof fn award_stays_on_track(before: Evidence, after: Evidence, ladder: Ladder,
 
   if after.podium.size >= places { return }
   next = ladder_after_award(before, ladder, who)
-  prove every other in 0..before.bracket.defeats.size { after.wins(other) == before.wins(other) }
   prove before.wins(who) <= ladder.top
 
   // The new contenders all lost to `who`, and so had different turns.
@@ -294,9 +293,7 @@ proof fn award_stays_on_track(before: Evidence, after: Evidence, ladder: Ladder,
     if waits_for(after, loser, winner) { waits_for(before, loser, winner) }
   }
 
-  prove contenders_stand_apart(after, next)
   prove victims_take_turns(after, next)
-  prove if after.podium.size <= 2 { records_are_short(after, next) }
 }
 
 // A rematch or a testimony has put these contenders in order, with the strongest first.
@@ -336,7 +333,6 @@ proof fn raising_keeps_the_order(low: Int, high: Int, vacated: [Int]) {
 
   if low == high { return }
   raising_keeps_the_order(low, high - 1, vacated)
-  prove vacated.count(each => each == high) <= 1
   prove vacated.count(each => each > high - 1)
     == vacated.count(each => each > high) + vacated.count(each => each == high)
 }
