@@ -20,7 +20,7 @@ spec fn look_alike(one: App, other: App) -> Bool {
 pub proof fn answers_give_nothing_away(one: Game, other: Game, who: Contestant) {
   require have_the_same_results(one, other)
   claim one.outcome() == other.outcome() and one.rematches_left() == other.rematches_left()
-  claim one.is_over() == other.is_over()
+  claim one.is_over() == other.is_over() and one.allowance() == other.allowance()
   claim if not one.is_over() {
     one.true_place(who) == other.true_place(who) and one.true_podium() == other.true_podium()
   }
@@ -66,6 +66,11 @@ pub fn a_rematch_tells_only_who_won(edit one: App, edit other: App, who: Contest
 
   one.call_to_table(who)
   other.call_to_table(who)
+
+  // This step keeps the search short.
+  prove if one.game.known.findings == other.game.known.findings {
+    have_the_same_results(one.game, other.game) and one.game.is_over() == other.game.is_over()
+  }
 }
 
 pub fn searching_gives_nothing_away(edit one: App, edit other: App, who: Contestant) {
