@@ -306,3 +306,10 @@ test "the game outlasts its rematches, and is lost with the sixth testimony" {
   expect player.pane("Out of rematches")[11] == "6 witnesses testified."
   expect player.press("\r").contains("3rd: 6 contenders")
 }
+
+test "a game with witnesses can be played on a screen of any size" {
+  size = each((0, 0), (1, 1), (30, 9), (80, 6), (200, 60))
+  var player = Player.new(14, size, has_witnesses: true)
+  for keys in ["", "hw", "ha{down}a", "t", "+-? ", "\rgy"] { _ = player.press(keys) }
+  expect player.app.game.is_over()
+}
