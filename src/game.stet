@@ -194,7 +194,7 @@ pub fn Game.rematch(edit self, a: Contestant, b: Contestant) -> Rematch {
   claim if succeeds {
     (result == Rematch { winner: a, loser: b } or result == Rematch { winner: b, loser: a })
       and @known.findings == old @known.findings + [result.finding()]
-      and @known.findings[old @known.findings.size] == result.finding()
+      and [result.winner, result.loser] == order_behind(@known.findings[old @known.findings.size..])
       and @known.bracket == old @known.bracket
       and @known.podium == old @known.podium
   }

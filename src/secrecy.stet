@@ -67,10 +67,16 @@ pub fn a_rematch_tells_only_who_won(edit one: App, edit other: App, who: Contest
   one.call_to_table(who)
   other.call_to_table(who)
 
-  // This step keeps the search short.
-  prove if one.game.known.findings == other.game.known.findings {
-    have_the_same_results(one.game, other.game) and one.game.is_over() == other.game.is_over()
+  // Taking the fields a few at a time keeps the search short.
+  spec is_same = one.game.known.findings == other.game.known.findings
+  prove if is_same { have_the_same_results(one.game, other.game) }
+  prove if is_same {
+    one.picks == other.picks and one.challenger == other.challenger
   }
+
+  prove if is_same { one.shortlist_row == other.shortlist_row }
+  prove if is_same { one.dialog == other.dialog }
+  prove if is_same { one.notice == other.notice }
 }
 
 pub fn searching_gives_nothing_away(edit one: App, edit other: App, who: Contestant) {
