@@ -1,7 +1,7 @@
 # Notes
 
 ## Open questions
-- Is "tes" clear enough for testimony in a record? The whole word doesn't fit beside a name in 80 columns, so it's shortened as a rematch's "re" is, and the help explains it.
+None.
 
 ## Rules that must always hold
 1. The stronger contestant always wins, in the tournament and in a rematch.
@@ -13,6 +13,8 @@
 7. What the screen tells me of a result, a refusal, a hint or a prize is true.
 8. Each lead fits exactly one wrestler, and tells me nothing about strengths that the bracket doesn't.
 9. Testimony is always true, and I get it only from a witness whom I've found, once from each.
+10. I never see the warning that a game can't be won in one that I could still win, even if that would take luck.
+11. The warning changes nothing about what I may do, or how the game ends.
 
 ## Other rules
 - There are exactly 16,384 entrants, and the two losing semi-finalists share bronze.
@@ -21,7 +23,9 @@
 - Places are claimed in order: second, third, fourth.
 - A refused claim names a rival who isn't ruled out, or else who beat the nominee.
 - Any two contestants without a place may have a rematch, whether or not they've met, unless a chain of wins already gives the result.
-- The game is lost when no rematch is left, every witness has testified, and the next place still has two contenders or more. There's no earlier warning that it can't be won.
+- The game is lost when no rematch is left, every witness has testified, and the next place still has two contenders or more.
+- The warning goes by the known results alone, as rule 2 demands. It comes at the move after which no strengths that fit them would let me win, and stays until the game is over.
+- The warning takes the place of the title and the number of entrants, where no dialog covers it at 80 by 24. The help describes it without using its words.
 - The verdict opens as soon as the game ends, so a last result that loses the game is shown only in the records.
 - A hint names the two contenders who have the fewest wins, or the only one left, unless it calls for a witness (below). It marks them and costs no rematch. The verdict counts the different hints that were taken. Hints may not rescue a game in which other pairs have met, or a witness was asked about others.
 - The draw isn't a fair one. Up to 30 of the strongest are moved to meet someone better before the final, so the silver is seldom deserved.
@@ -37,7 +41,7 @@ With `--witnesses`:
 - Clues speak only of the tournament, so a win in a rematch or by testimony never makes anyone fit.
 - `w` on the wrong wrestler names the first clue that she fails. A witness can be found, picked and placed like anyone else, in any order.
 - Witnesses testify in the order that they were found.
-- Each in a testimony counts as having beaten just the next one. A record lists rematches and testimony in the order that they came.
+- Each in a testimony counts as having beaten just the next one. A record lists rematches and testimony in the order that they came, as "re" and "tes".
 - Esc, a testimony, a rematch, an accepted placing or giving up clears the picks. A hint, a refused move or closing a dialog doesn't.
 - A testimony calls off a rematch that's waiting for an opponent.
 - While two or more contend and some witness has yet to testify, a hint calls for a witness if five or more contend or no rematch is left. It names and marks the contenders with the fewest wins, up to five, and doesn't pick them. If no witness is waiting, it names and marks the open lead's witness instead, and goes to her in the bracket if she has a place.
