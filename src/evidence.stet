@@ -131,6 +131,15 @@ pub fn Evidence.ruled_out_by(self, who: Contestant) -> List<Contestant> {
   winners.filter(winner => not @podium.has(winner))
 }
 
+pub fn Evidence.beaten_by(self, who: Contestant) -> List<Contestant> {
+  var losers = @bracket.victims(who)
+  for finding in @findings {
+    if finding.winner == who { losers.push(finding.loser) }
+  }
+
+  losers
+}
+
 // Returns those off the podium from whom a chain of wins leads down to `who`.
 pub fn Evidence.known_betters(self, who: Contestant) -> List<Contestant> {
   claim if @contends(who) { result.is_empty() }

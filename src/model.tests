@@ -166,6 +166,12 @@ fn Model.testify(edit self) -> Ruling {
   if @waiting.is_empty() { return :nobody_waiting }
   if @picks.size < 2 { return :too_few_picks }
   order = @picks.sorted_by(who => @true_place(who))
+  @hear(order)
+  @picks = []
+  :testified(@waiting.remove(0), order)
+}
+
+pub fn Model.hear(edit self, order: [Int]) {
   for at in 1..order.size {
     @matches.push(Match {
       winner: order[at - 1],
@@ -174,9 +180,44 @@ fn Model.testify(edit self) -> Ruling {
       is_testimony: true,
     })
   }
+}
 
-  @picks = []
-  :testified(@waiting.remove(0), order)
+// Tries every way to go on, with every result that the known ones allow. It's only for small games.
+pub fn Model.could_be_won(self) -> Bool {
+  if @podium.size == 4 { return true }
+  contenders = @contenders()
+  if contenders is [who] { return Model { ..self, podium: @podium + [who] }.could_be_won() }
+  if @yet_to_testify() > 0 and @could_be_won_by_testimony([], contenders) { return true }
+  if @rematches_left == 0 { return false }
+
+  for winner in 0..@strengths.size {
+    if @podium.has(winner) { continue }
+    betters = @betters(winner)
+    for loser in 0..@strengths.size {
+      if loser == winner or betters.has(loser) { continue }
+      matches = @matches + [Match { winner, loser, round: none }]
+      if Model { ..self, matches, rematches_left: @rematches_left - 1 }.could_be_won() {
+        return true
+      }
+    }
+  }
+
+  false
+}
+
+// Tries every testimony that begins with this order.
+fn Model.could_be_won_by_testimony(self, order: [Int], contenders: [Int]) -> Bool {
+  if order.size >= 2 {
+    var next = self
+    next.hear(order)
+    _ = next.waiting.pop() else next.hidden.pop()
+    if next.could_be_won() { return true }
+  }
+
+  order.size < 5
+    and contenders.any(
+      who => not order.has(who) and @could_be_won_by_testimony(order + [who], contenders)
+    )
 }
 
 // Picks mostly contenders, so that games get somewhere, but also their opponents and anyone at all.

@@ -15,4 +15,6 @@ pub fn Witnesses.hidden(self) -> Int { @leads.size - @found }
 
 pub fn Witnesses.waiting(self) -> Int { @found - @heard }
 
+pub fn Witnesses.yet_to_testify(self) -> Int { @leads.size - @heard }
+
 pub fn Witnesses.have_all_testified(self) -> Bool { @heard == @leads.size }
