@@ -10,6 +10,7 @@ pub const accent = Style { color: :cyan, bold: true }
 pub const gold = Style { color: :yellow, bold: true }
 pub const good = Style { color: :green, bold: true }
 pub const bad = Style { color: :red, bold: true }
+pub const warning = Style { ..bad, reverse: true }
 
 pub table of_tone(tone: Tone) -> Style {
   :plain => plain

@@ -186,7 +186,10 @@ pub fn Model.hear(edit self, order: [Int]) {
 pub fn Model.could_be_won(self) -> Bool {
   if @podium.size == 4 { return true }
   contenders = @contenders()
-  if contenders is [who] { return Model { ..self, podium: @podium + [who] }.could_be_won() }
+  if contenders is [who] {
+    return Model { ..self, podium: @podium + [who] }.could_be_won()
+  }
+
   if @yet_to_testify() > 0 and @could_be_won_by_testimony([], contenders) { return true }
   if @rematches_left == 0 { return false }
 

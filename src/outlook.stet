@@ -2,10 +2,15 @@
 // be second and third, so it allows for any luck and gives no strength away.
 import ./bracket { Contestant }
 import ./evidence { Evidence }
+import ./game { Game }
 import ./workload { Workload }
 
 // Who might be second and third.
 pub data Guess { second: Contestant, third: Contestant }
+
+pub fn should_warn(game: Game) -> Bool {
+  not game.is_over() and is_hopeless(game.known, game.rematches_left())
+}
 
 pub fn is_hopeless(known: Evidence, rematches_left: Size) -> Bool {
   contenders = known.contenders()

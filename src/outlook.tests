@@ -1,7 +1,7 @@
 import random { Rng }
 import ./advice { Advice }
 import ./evidence { Finding, findings_from }
-import ./game { Game, with_witnesses }
+import ./game { with_witnesses }
 import ./leads { Lead }
 import ./model { Model }
 

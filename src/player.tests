@@ -167,6 +167,7 @@ pub fn Player.expect_to_win_by_hints(edit self) {
   // That's one move for each rematch in the allowance, and one for each place.
   for _ in 0..3 * @app.bracket().rounds {
     if not @app.game.is_over() { @obey_hint() }
+    expect not @is_warned()
   }
 
   expect @frame.text().contains("You proved it")
@@ -176,4 +177,24 @@ pub fn Player.expect_to_win_by_hints(edit self) {
 pub fn Player.picked(self) -> Text? {
   screen = @frame.text()
   copy try screen.lines()[@frame.rows - 4].strip_prefix("Picked: ")
+}
+
+pub fn Player.is_warned(self) -> Bool { @frame.text().contains("This game can't be won") }
+
+pub fn Player.find_next_witness(edit self) {
+  lead = @app.game.known.witnesses.open_lead() else panic("a lead is open")
+  @press_on(copy lead.witness, "w")
+}
+
+pub fn Player.two_with_fewest_wins(self) -> (Int, Int) {
+  known = @app.game.known
+  [a, b, ..] = known.contenders().sorted_by(who => known.wins(who)) else panic("two contend")
+  (a, b)
+}
+
+pub fn Player.match_fewest_wins(edit self, times: Int) {
+  for _ in 0..times {
+    (a, b) = @two_with_fewest_wins()
+    @play(:rematch(a, b))
+  }
 }

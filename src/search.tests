@@ -162,11 +162,6 @@ test "n stays in a game with witnesses" {
   expect player.clues(6, 0) == Player.with_witnesses(13).clues(6, 0)
 }
 
-fn Player.find_next_witness(edit self) {
-  lead = @app.game.known.witnesses.open_lead() else panic("a lead is open")
-  @press_on(copy lead.witness, "w")
-}
-
 test "a witness puts five picks in order, and each has then beaten the next" {
   var player = Player.with_witnesses(12)
   five = "Zara Tangan, Priya Yarram, Bruno Cobdon, Kai Belham, Iris Hartrey"
@@ -266,19 +261,6 @@ test "the hints win draw 12 with six witnesses and two rematches" {
   expect screen.contains("draw 13")
     and screen.contains("Rematches left: 15")
     and screen.contains("6 hidden")
-}
-
-fn Player.two_with_fewest_wins(self) -> (Int, Int) {
-  known = @app.game.known
-  [a, b, ..] = known.contenders().sorted_by(who => known.wins(who)) else panic("two contend")
-  (a, b)
-}
-
-fn Player.match_fewest_wins(edit self, times: Int) {
-  for _ in 0..times {
-    (a, b) = @two_with_fewest_wins()
-    @play(:rematch(a, b))
-  }
 }
 
 test "the game outlasts its rematches, and is lost with the sixth testimony" {

@@ -7,6 +7,7 @@ import ./chart
 import ./dialogs
 import ./game { places }
 import ./looks
+import ./outlook { should_warn }
 import ./search
 import ./sidebar
 import ./wording { listed, ordinal }
@@ -123,9 +124,16 @@ fn key_line(keys: [(Str, Str)]) {
 
 fn header(app: App) {
   ui.row(gap: 2, () => {
-    ui.label("WHO WAS REALLY SECOND", style: looks.gold)
-    entrants = app.bracket().size().with_commas()
-    ui.label("{entrants} entrants, draw {app.draw_number}", style: looks.faint, width: :fill)
+    // The warning goes in this row because even the help leaves it in view.
+    if should_warn(app.game) {
+      ui.label("This game can't be won. Press g to give up.", style: looks.warning)
+      ui.label("draw {app.draw_number}", style: looks.faint, width: :fill)
+    } else {
+      ui.label("WHO WAS REALLY SECOND", style: looks.gold)
+      entrants = app.bracket().size().with_commas()
+      ui.label("{entrants} entrants, draw {app.draw_number}", style: looks.faint, width: :fill)
+    }
+
     ui.label("Rematches left: {app.game.rematches_left()}", style: looks.strong)
   })
 

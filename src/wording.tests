@@ -124,6 +124,7 @@ fn check_notices(draw_number: u32, rounds: Int, has_witnesses: Bool = false) {
     ruling = model.play(move)
     expect player.frame.text().contains("Rematches left: {model.rematches_left}\n")
     if model.is_over() { break }
+    if rounds <= 3 { expect player.is_warned() == not model.could_be_won() }
 
     // Which clue she fails is checked in `search`'s tests.
     notice = player.notice()
@@ -141,7 +142,7 @@ fn check_notices(draw_number: u32, rounds: Int, has_witnesses: Bool = false) {
   }
 
   title = if model.podium.size == 4 { "You proved it" } else { "Out of rematches" }
-  expect player.frame.text().contains(title)
+  expect player.frame.text().contains(title) and not player.is_warned()
 }
 
 type SmallRounds = Int where 2 <= it <= 5
