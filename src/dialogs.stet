@@ -47,6 +47,9 @@ const witness_keys = [
   ("t", "have a waiting witness put your picks in order, strongest first"),
 ]
 
+// It avoids the warning's own words, which mustn't be seen in a game that can be won.
+const about_the_warning = "A warning in the top row tells you when even luck can't save you."
+
 fn help(edit app: App) {
   entrants = app.bracket().size().with_commas()
   rematches = app.game.allowance()
@@ -63,12 +66,12 @@ fn help(edit app: App) {
     if app.has_witnesses() {
       ui.text(
         "The rematches alone are seldom enough. Six witnesses are hidden in the bracket, and each can "
-          + "put five contenders in order."
+          + "put five contenders in order. {about_the_warning}"
       )
     } else {
       ui.text(
         "There are just enough rematches. Those whom the true second beats will be your suspects for "
-          + "third, so match the contenders with fewest wins first."
+          + "third, so match the contenders with fewest wins first. {about_the_warning}"
       )
     }
 
