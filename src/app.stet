@@ -7,6 +7,7 @@ import ./draw
 import ./game { Game, Refusal, someone_contends, with_witnesses }
 import ./leads
 import ./names
+import ./outlook { should_warn }
 import ./wording
 
 pub type Tone = plain | good | bad
@@ -31,6 +32,8 @@ pub data App {
   picks: List<Contestant> = [],
   notice: Notice = Notice { tone: :plain, text: wording.opening },
   dialog: Dialog? = none,
+  // The game can't be won. That's too slow to work out again for every key.
+  is_warned: Bool = false,
   // The different hints that were given. Asking for the same one again is free.
   hints: List<Advice> = [],
 }
@@ -121,7 +124,7 @@ pub fn App.call_to_table(edit self, who: Contestant) {
   @picks.clear()
   @select_on_shortlist(rematch.winner)
   @say(:good, wording.rematch(@names.value, @game.known, rematch))
-  @announce_ending()
+  @take_stock()
 }
 
 // Drops the picks, and a rematch that's waiting for an opponent.
@@ -138,7 +141,7 @@ pub fn App.nominate(edit self, who: Contestant) {
   @visit(who)
   @shortlist_row = 0
   @say(:good, wording.placing(@name(who), @game.known.podium.size))
-  @announce_ending()
+  @take_stock()
 }
 
 pub fn App.find_witness(edit self, who: Contestant) {
@@ -164,7 +167,7 @@ pub fn App.ask_witness(edit self) {
   @challenger = none
   @select_on_shortlist(testimony.order[0])
   @say(:good, wording.testimony(@names.value, @game.known, testimony))
-  @announce_ending()
+  @take_stock()
 }
 
 // Says what a careful player would do next, and marks those concerned. Returns the first of them.
@@ -200,10 +203,12 @@ pub fn App.give_up(edit self) {
   @challenger = none
   @picks.clear()
   @game.give_up()
-  @announce_ending()
+  @take_stock()
 }
 
-fn App.announce_ending(edit self) {
+// This follows each move that can end a game, or throw it away.
+fn App.take_stock(edit self) {
+  @is_warned = should_warn(@game)
   if not @game.is_over() { return }
   @say(:plain, "The inquiry is closed. Each record now shows that contestant's true place.")
   @dialog = :verdict

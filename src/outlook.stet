@@ -27,30 +27,33 @@ fn guesses(known: Evidence, contenders: [Contestant]) -> List<Guess> {
   var found = List<Guess>()
   for second in contenders {
     for third in contenders + known.beaten_by(second) {
-      guess = Guess { second, third }
-      if third != second and is_in_the_running(known, guess, third) { found.push(guess) }
+      if would_contend(known, [second], third) { found.push(Guess { second, third }) }
     }
   }
 
   found
 }
 
-// She has no place, and has lost only to those who have one or are guessed to.
-fn is_in_the_running(known: Evidence, guess: Guess, who: Contestant) -> Bool {
-  not known.podium.has(who)
-    and known.ruled_out_by(who).all(winner => winner == guess.second or winner == guess.third)
+// Whether `who` would be a contender if these leaders had places too.
+fn would_contend(known: Evidence, leaders: [Contestant], who: Contestant) -> Bool {
+  if is_ahead(known, leaders, who) { return false }
+  if known.bracket.defeats[who] is some(defeat) and not is_ahead(known, leaders, defeat.winner) {
+    return false
+  }
+
+  known.findings.all(finding => finding.loser != who or is_ahead(known, leaders, finding.winner))
+}
+
+fn is_ahead(known: Evidence, leaders: [Contestant], who: Contestant) -> Bool {
+  known.podium.has(who) or leaders.has(who)
 }
 
 // The first place that one of the others would contend for, if the guess is right.
-fn first_chance(known: Evidence, guess: Guess, who: Contestant) -> Size? {
-  if who == guess.second or who == guess.third or known.podium.has(who) { return none }
-  var place = known.open_place()
-  for winner in known.ruled_out_by(who) {
-    if winner != guess.second and winner != guess.third { return none }
-    place = max(place, if winner == guess.second { 3 } else { 4 })
-  }
-
-  place
+fn first_chance(known: Evidence, contenders: [Contestant], guess: Guess, who: Contestant) -> Size? {
+  if who == guess.second or who == guess.third { return none }
+  if contenders.has(who) { return known.open_place() }
+  if would_contend(known, [guess.second], who) { return 3 }
+  if would_contend(known, [guess.second, guess.third], who) { 4 } else { none }
 }
 
 fn workload(known: Evidence, contenders: [Contestant], guess: Guess) -> Workload {
@@ -59,11 +62,11 @@ fn workload(known: Evidence, contenders: [Contestant], guess: Guess) -> Workload
     suspects.push_unique(who)
   }
 
-  chances = suspects.map(who => first_chance(known, guess, who))
+  chances = suspects.map(who => first_chance(known, contenders, guess, who))
   Workload {
     for_second: chances.count(place => place == 2),
     for_third: chances.count(place => place == 3),
     for_fourth: chances.count(place => place == 4),
-    are_leaders_level: known.open_place() == 2 and known.is_contender(guess.third),
+    are_leaders_level: known.open_place() == 2 and contenders.has(guess.third),
   }
 }

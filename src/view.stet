@@ -7,7 +7,6 @@ import ./chart
 import ./dialogs
 import ./game { places }
 import ./looks
-import ./outlook { should_warn }
 import ./search
 import ./sidebar
 import ./wording { listed, ordinal }
@@ -125,7 +124,7 @@ fn key_line(keys: [(Str, Str)]) {
 fn header(app: App) {
   ui.row(gap: 2, () => {
     // The warning goes in this row because even the help leaves it in view.
-    if should_warn(app.game) {
+    if app.is_warned {
       ui.label("This game can't be won. Press g to give up.", style: looks.warning)
       ui.label("draw {app.draw_number}", style: looks.faint, width: :fill)
     } else {
