@@ -132,12 +132,28 @@ pub fn Evidence.ruled_out_by(self, who: Contestant) -> List<Contestant> {
 }
 
 pub fn Evidence.beaten_by(self, who: Contestant) -> List<Contestant> {
-  var losers = @bracket.victims(who)
-  for finding in @findings {
-    if finding.winner == who { losers.push(finding.loser) }
+  claim every loser in 0..@size() {
+    if @has_beaten(who, loser) { result.has(loser) }
   }
 
-  losers
+  record = @record_of(who)
+  prove every loser, defeat in @bracket.defeats {
+    if defeat is some(exit) and exit.winner == who {
+      record.has(Meeting { opponent: loser, has_won: true, occasion: :round(exit.round) })
+    }
+  }
+
+  prove every finding in @findings {
+    if finding.winner == who {
+      record.has(Meeting {
+        opponent: finding.loser,
+        has_won: true,
+        occasion: :inquiry(finding.source),
+      })
+    }
+  }
+
+  record.filter(meeting => meeting.has_won).map(meeting => meeting.opponent)
 }
 
 // Returns those off the podium from whom a chain of wins leads down to `who`.

@@ -10,19 +10,43 @@ import ./witnesses { max_picks }
 // The second and the third aren't counted. Each of the others counts toward the first place that
 // she would contend for, if any.
 pub data Workload {
-  for_second: Int,
-  for_third: Int,
-  for_fourth: Int,
+  for_second: Size,
+  for_third: Size,
+  for_fourth: Size,
   // The second has yet to beat the third.
   are_leaders_level: Bool,
 }
 
 // How many witnesses are asked about each place.
-pub data Plan { for_second: Int, for_third: Int, for_fourth: Int }
+pub data Plan { for_second: Size, for_third: Size, for_fourth: Size }
+
+pub spec fn Plan.witnesses(self) -> Int { @for_second + @for_third + @for_fourth }
+
+pub spec fn Workload.is_too_much(self, rematches: Int, witnesses: Int) -> Bool {
+  every plan: Plan {
+    if plan.witnesses() == witnesses { @rematches_needed(plan) > rematches }
+  }
+}
 
 pub fn Workload.can_be_done(self, rematches: Size, witnesses: Size) -> Bool {
-  for for_second in 0..=witnesses {
-    for for_third in 0..=witnesses - for_second {
+  claim result == not @is_too_much(rematches, witnesses)
+
+  for for_second in 0..witnesses + 1 {
+    invariant every plan: Plan {
+      if plan.witnesses() == witnesses and plan.for_second < for_second {
+        @rematches_needed(plan) > rematches
+      }
+    }
+
+    for for_third in 0..witnesses - for_second + 1 {
+      invariant every plan: Plan {
+        if plan.witnesses() == witnesses
+            and plan.for_second == for_second
+            and plan.for_third < for_third {
+          @rematches_needed(plan) > rematches
+        }
+      }
+
       plan = Plan { for_second, for_third, for_fourth: witnesses - for_second - for_third }
       if @rematches_needed(plan) <= rematches { return true }
     }
