@@ -297,7 +297,7 @@ proof fn award_stays_on_track(before: Evidence, after: Evidence, ladder: Ladder,
 }
 
 // A rematch or a testimony has put these contenders in order, with the strongest first.
-spec fn is_ranking(
+pub spec fn is_ranking(
   before: Evidence,
   after: Evidence,
   order: [Contestant],

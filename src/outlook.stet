@@ -54,8 +54,12 @@ pub spec fn every_guess_fails(known: Evidence, rematches_left: Int) -> Bool {
   }
 }
 
+pub spec fn gets_the_warning(game: Game) -> Bool {
+  not game.is_over() and every_guess_fails(game.known, game.rematches_left())
+}
+
 pub fn should_warn(game: Game) -> Bool {
-  claim result == (not game.is_over() and every_guess_fails(game.known, game.rematches_left()))
+  claim result == gets_the_warning(game)
 
   not game.is_over() and is_hopeless(game.known, game.rematches_left())
 }

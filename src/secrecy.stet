@@ -11,7 +11,7 @@ spec fn have_the_same_results(one: Game, other: Game) -> Bool {
   identical(one.known, other.known) and one.has_given_up == other.has_given_up
 }
 
-// All but the strengths are the same, down to the message, the marks and the cursor.
+// All but the strengths are the same, down to the message, the warning, the marks and the cursor.
 spec fn look_alike(one: App, other: App) -> Bool {
   have_the_same_results(one.game, other.game) and identical(one, App { ..other, game: one.game })
 }
