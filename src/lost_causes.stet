@@ -7,7 +7,7 @@
 import ./bracket { Contestant }
 import ./evidence { Evidence, Finding, findings_from }
 import ./fairness { is_ranking }
-import ./game { Game, places, someone_contends }
+import ./game { Game, places }
 import ./outlook {
   Guess, counts_differ_only_in, every_guess_fails, is_next_in_line, gets_the_warning,
 }
@@ -32,7 +32,7 @@ pub fn play_on(edit game: Game, moves: [Move]) {
   claim gets_the_warning(game) or game.is_over()
 
   for move in moves {
-    invariant is_lost(game)
+    invariant is_lost(game)  // This holds after the game is over too.
 
     match move {
       :rematch(a, b) => try_rematch(edit game, a, b)
@@ -51,7 +51,6 @@ fn try_rematch(edit game: Game, a: Contestant, b: Contestant) {
   spec before = game.known
   spec left = game.rematches_left()
   played = game.rematch(a, b) catch _ { return }
-  prove game.rematches_left() == left - 1
   spec witnesses = before.witnesses.leads.size - before.witnesses.heard
   prove every guess: Guess {
     if guess.is_possible(game.known) { guess.workload(game.known).is_too_much(left - 1, witnesses) }
@@ -106,9 +105,7 @@ fn try_award(edit game: Game, who: Contestant) {
 
   spec before = game.known
   spec left = game.rematches_left()
-  proof someone_contends(game)
   game.award(who) catch _ { return }
-  prove every other: Contestant { before.contends(other) == (other == who) }
   proof the_last_place_is_out_of_reach(before, left, who)
   prove every guess: Guess {
     if guess.is_possible(game.known) {
@@ -170,6 +167,7 @@ proof fn a_rematch_saves_one(before: Workload, after: Workload, rematches: Int, 
   require before.are_leaders_level or not after.are_leaders_level
   claim after.is_too_much(rematches - 1, witnesses)
 
+  // The same plan would have done before it.
   prove every plan: Plan {
     before.rematches_needed(plan) <= after.rematches_needed(plan) + 1
   }

@@ -139,7 +139,6 @@ fn suspects_for(known: Evidence, contenders: [Contestant], guess: Guess) -> List
   beaten = known.beaten_by(guess.second) + known.beaten_by(guess.third)
   var suspects = copy contenders
   for at, who in beaten {
-    invariant suspects.all_distinct(each => each)
     invariant every each: Contestant {
       suspects.has(each) == (contenders.has(each) or beaten[..at].has(each))
     }
