@@ -85,25 +85,28 @@ It comes at the very move after which no way of going on could win, even if ever
 ## What's proved
 For every draw:
 - The stronger contestant wins every match and rematch. No move changes a strength or takes back a result, and none changes a game that's over.
-- While the game is on, a placing is accepted if and only if everyone else without a place has lost to someone without one. No accepted placing is wrong, and none is lucky: it would be right for any strengths that fit the known results. Each contender really could take the open place.
-- Without witnesses, a player who always matches the two contenders with the fewest wins is never refused, and proves all three places within the allowance, however she breaks ties. That's what the hints advise, so she may take them or not at any move.
-- With six witnesses, a player who moves as the hints would is never refused, and proves all three places within 15 rematches, however she breaks ties.
-- Testimony is true, and is about just the contenders who were picked. It's given just when the game is on, a witness is waiting, and there are two to five picks who all contend. It uses up that witness, and no rematch. A witness is found only by naming the one whom the open lead is to.
-- There are six leads, to witnesses in different sections who went out in rounds 7, 7, 6, 6, 5 and 4, and not to the champion. That a lead fits her and nobody else is checked against the whole field as each lead is made.
-- Nobody gets more rematches than the allowance. A refused move or a hint leaves the game as it was, and a placing costs no rematch. A game is lost for want of rematches just when none is left, every witness has testified and no place can be claimed.
-- Once the rules call for the warning, no moves prove all three places, whatever strengths fit the known results. They go on calling for it until the game is over, and not after.
-- The reason that the referee gives for a refusal is true, including who is already known to be stronger than whom.
-- A record holds all of a contestant's results and no others, each with the right winner, and the right round or source.
-- Opening a game, claiming a place, taking a hint, looking for a witness, picking, and asking for a rematch or a testimony give no strength away, beyond who won that rematch or the order in that testimony. Two games with the same known results get the same names, leads, message, warning, marks and cursor. Asking for a true place or the true podium gets no answer until the game is over.
-- After the game, the true places and the true podium follow the strengths, and the podium begins with the placings that were accepted.
+- While the game is on, a placing is accepted if and only if everyone else without a place has lost to someone without one. No accepted placing is wrong, and none is lucky: it would be right for any strengths that fit the known results. For all that those results show, any contender could take the open place.
+- Without witnesses, you prove all three places within the allowance if, from your first move, you always match the two contenders with the fewest wins. That's what the hints advise. You may break ties as you like, and no such move is refused.
+- With witnesses, the same holds within 15 rematches if, from your first move, you play as the hints would.
+- Testimony is true, and is about just the contenders whom you picked. You get it if and only if the game is on, a witness is waiting, and you've picked two to five contenders. It uses up that witness, and no rematch. You find a witness only by naming the open lead's witness.
+- The six witnesses are in different sections, never met the champion, and went out in rounds 7, 7, 6, 6, 5 and 4. That a lead fits its witness and nobody else is checked against the whole field as each lead is made.
+- You never get more rematches than the allowance. A refused move, a hint or a placing costs no rematch and no witness. You run out of rematches and lose just when none is left, every witness has testified and no place can be claimed.
+- The warning is never false: once it's due, no moves prove all three places, whatever strengths fit the known results. It stays due until the game is over, and no longer. That it comes as soon as it could is only tested.
+- The reason for a refusal is true, including who is already known to be stronger than whom.
+- A record holds all of a contestant's results and no others, each with the right winner, and says rightly whether it came from a given round, a rematch or a testimony.
+- You learn nothing about strengths beyond who won each match and rematch, and the order in each testimony. Two games with the same known results get the same names, leads, message, warning, marks and cursor, as they open and after any rematch, placing, hint, search, pick or testimony. The true places are withheld until the game is over.
+- After the game, the true places follow the strengths, and agree with the placings that were accepted.
 
-The proofs stop short of the screen. They cover what the rules answer, and not the words or the drawing. Secrecy is proved for a given draw number and random generator. The strengths come from those too, so anyone can learn the answer by giving up the same draw in another window. Only the careful player's game is proved never to panic: elsewhere, indexes and arithmetic that the compiler can't prove safe are checked at run time.
+Where the proofs stop:
+- They cover what the rules answer. That the keys make the moves you meant and can't take one back, and that the screen shows the answers and the warning rightly, is only tested.
+- They don't hide what the draw's number gives away. The strengths, names and leads all come from it, so anyone can learn the answer by giving up the same draw in another window.
+- They don't rule out a crash, except in the rules and the hints' advice during a game that's played as the hints would. Elsewhere, indexes and arithmetic that the compiler can't prove safe are checked at run time.
 
 ## What's only tested
 - That the screen tells the truth. Reports, refusals, hints, records, "at best" places and the verdict are read from it and compared with a plain model, in small games and at full size. The drawn bracket is compared with 16 entrants and, as it's panned and zoomed, at full size. The shortlist and the header are compared with 8.
 - That a lead can always be made, that its clues mean what the screen says, and that a wrong name is refused with a clue that she really fails. Leads are read from the screen and solved against the plain model, and are made even when everyone has the same name.
 - That the warning is never late. With 4 and 8 entrants it's compared with a search of every way to go on. In random games up to full size, the move that brought it is taken back and the game is then won, with strengths that fit.
-- That the screen shows the warning just when the rules call for it, that it hides no report, place, pick or lead, and that moves, hints and endings are the same with it. The referee and the hints never read it.
+- That the screen shows the warning just when it's due, that it hides no report, place, pick or lead, and that moves, hints and endings are the same with it. The referee and the hints never read it.
 - What clears the picks, and that the lead, the counts of witnesses and the highlighted name's section stay in view.
 - That a player who goes only by the names in the hints on the screen wins.
 - That, without witnesses, the hints are sure to win wherever any way of pairing the contenders is, whichever of them have met so far. Every such position is tried with 8 and 16 entrants.
@@ -111,7 +114,7 @@ The proofs stop short of the screen. They cover what the rules answer, and not t
 - That the allowance comes to 39, or 15 with witnesses.
 - That a rematch whose result is already known is always refused, and that a record lists each match once and in order.
 - The official prizes. How many places too high or too low one was is proved, given the places that it stands for.
-- That the keys act on the highlighted name, and that no other key or click changes a result or gives back a rematch. The claims about moves are about the referee, and wouldn't stop the interface from putting back an earlier game.
+- That the keys act on the highlighted name, and that no other key or click changes a result or gives back a rematch.
 - The names and the layout.
 
 ## The code
