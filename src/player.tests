@@ -179,7 +179,16 @@ pub fn Player.picked(self) -> Text? {
   copy try screen.lines()[@frame.rows - 4].strip_prefix("Picked: ")
 }
 
-pub fn Player.is_warned(self) -> Bool { @frame.text().contains("This game can't be won") }
+// Who the screen says is waiting for an opponent.
+pub fn Player.at_table(self) -> Text? {
+  screen = @frame.text()
+  rest = try screen.cut_text("At the table:").1
+  copy rest.cut('\n').0.trim()
+}
+
+pub fn Player.shows(self, text: Str) -> Bool { @frame.text().contains(text) }
+
+pub fn Player.is_warned(self) -> Bool { @shows("This game can't be won") }
 
 pub fn Player.find_next_witness(edit self) {
   lead = @app.game.known.witnesses.open_lead() else panic("a lead is open")

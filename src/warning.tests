@@ -28,8 +28,6 @@ fn Player.beat(edit self, winner: Str, loser: Str) {
   expect @app.game.known.findings.last()?.loser == @named(loser)
 }
 
-fn Player.shows(self, text: Str) -> Bool { @frame.text().contains(text) }
-
 test "a player who follows the hints is never warned" {
   has_witnesses = each(false, true)
   var player = Player.new(14, draw_number: 12, has_witnesses: has_witnesses)
