@@ -1,4 +1,6 @@
 // A rematch that's waiting for an opponent, as the player sees it.
+import random { Rng }
+import extra/tui { Event }
 import ./player { Player, down, end, escape, home, left }
 
 test "whoever is at the table stays in view under other messages, until her rematch" {
@@ -33,4 +35,69 @@ test "Esc, a hint, a refused rematch and giving up each clear the table, and cos
 
   _ = player.press(each(escape, "h", "r", "{left}r", "gy\r"))
   expect player.at_table() is none and player.shows("Rematches left: 39")
+}
+
+fn key(letter: Char) -> Event { :key(:char(letter), :plain) }
+
+// Any key or click that the screen listens for, and more often one of the `favored` keys.
+fn Player.random_event(self, favored: [Event], edit rng: Rng) -> Event {
+  events = @session.active_events().filter(event => event != key('q'))
+  pool = if @app.dialog is none and rng.below(3) > 0 { favored } else { events[..] }
+  pool[rng.below(pool.size)]
+}
+
+fn Player.expect_table(self, waiting: Int?) {
+  name = waiting.map(who => copy @app.name(who))
+  expect @at_table() == name
+  if @notice().cut_text(" is at the table") is (called, some(_)) { expect name == called }
+}
+
+fn Player.expect_nothing_hidden(self) {
+  known = @app.game.known
+  expect @notice() == @app.notice.text and @is_warned() == @app.is_warned
+  expect @shows("Rematches left: {@app.game.rematches_left()}\n")
+  expect (@picked() else "") == @app.picks.map(who => copy @app.name(who)).join(", ")
+  for ahead, who in known.podium {
+    expect @shows("{["1st", "2nd", "3rd", "4th"][ahead]} {@app.name(who)}")
+  }
+
+  if known.witnesses.open_lead() is not none {
+    lines =
+      @pane("Witnesses: {known.witnesses.hidden()} hidden, {known.witnesses.waiting()} waiting")
+    expect lines.size == 3 and lines[0].starts_with("Lead: ")
+  }
+}
+
+// Presses keys at random, and reads each screen that has no dialog.
+fn check_table(take player: Player, favored: Str, steps: Int) {
+  var rng = random.new(player.app.draw_number)
+  keys = favored.char_list().map(letter => key(letter)) + [:key(:down, :plain)]
+  _ = player.press("1")
+  for _ in 0..steps {
+    player.session.send_event(player.random_event(keys, edit rng))
+    _ = player.press("")
+    if player.app.dialog is not none { continue }
+    player.expect_table(player.app.challenger)
+    player.expect_nothing_hidden()
+  }
+}
+
+test "the screen says who is at the table whenever someone is, and never otherwise" {
+  size = each((80, 24), (81, 25), (140, 38))
+  check_table(Player.new(each(2, 3, 5), size, u32(each(0..3))), "rrpn", 150)
+}
+
+test "the screen says who is at the table in a game with witnesses too" {
+  var player = Player.with_witnesses(u32(each(0..3)))
+  for _ in 0..4 { player.find_next_witness() }
+  check_table(player, "1raaptw", 200)
+}
+
+test "the table and the warning are in view together" {
+  var player = Player.new(14, draw_number: 12)
+  _ = player.press(left.repeat(13) + home)
+  while not player.is_warned() { _ = player.press("r{down}{down}r{down}{down}") }
+  _ = player.press("1r")
+  expect player.at_table() == "Zara Tangan" and player.is_warned()
+  player.expect_nothing_hidden()
 }
