@@ -27,6 +27,9 @@ pub fn show(edit app: App) {
   })
 
   common_keys(edit app)
+
+  // These decide what the next r or t does, so they have rows that no message can take.
+  if app.challenger is some(who) { ui.label("At the table: {app.name(who)}", style: looks.bad) }
   if not app.picks.is_empty() {
     ui.label("Picked: {listed(app.names.value, app.picks)}", style: looks.accent)
   }
