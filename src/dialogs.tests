@@ -113,3 +113,10 @@ test "with witnesses, the help has a second page, and both fit a small terminal"
   expect not (first + second).contains("…") and player.press(" ") == first
   expect not player.press(" \r").contains("Enter to play")
 }
+
+test "the help says that hints are sure to win only from the first move" {
+  var player = Player.new(14, draw_number: 12, has_witnesses: each(false, true))
+  _ = player.press("?")
+  expect player.pane("Who was really second?")
+    .has("Hints are sure to win only if you follow them from your first move.")
+}
