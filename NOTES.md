@@ -29,7 +29,7 @@ None.
 - The warning goes by the known results alone, as rule 2 demands. It comes at the move after which no strengths that fit them would let me win, and stays until the game is over.
 - The warning takes the place of the title and the number of entrants, where no dialog covers it at 80 by 24. The help describes it without using its words.
 - The verdict opens as soon as the game ends, so a last result that loses the game is shown only in the records.
-- A hint names the two contenders who have the fewest wins, or the only one left, unless it calls for a witness (below). It marks them and costs no rematch. The verdict counts the different hints that were taken. Hints may not rescue a game in which other pairs have met, or a witness was asked about others.
+- A hint names the two contenders who have the fewest wins, or the only one left, unless it calls for a witness (below). It marks them and costs no rematch. The verdict counts the different hints that were taken. Hints may not rescue a game in which other pairs have met, or a witness was asked about others. The first page of the help says that they're sure to win only if followed from the first move. They themselves don't, even under the warning.
 - The draw isn't a fair one. Up to 30 of the strongest are moved to meet someone better before the final, so the silver is seldom deserved.
 - In the verdict, those who went out in the same round share a place, and a bronze is deserved by the true third or fourth.
 - The verdict says how many witnesses testified or, in a game without them, mentions `--witnesses`.

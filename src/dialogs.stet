@@ -50,6 +50,9 @@ const witness_keys = [
 // It avoids the warning's own words, which mustn't be seen in a game that can be won.
 const about_the_warning = "A warning in the top row tells you when even luck can't save you."
 
+const about_hints = "Hints are sure to win only if you follow them from your first move."
+
+// At 80 by 24, one more row on either page would cover the top row, where the warning goes.
 fn help(edit app: App) {
   entrants = app.bracket().size().with_commas()
   rematches = app.game.allowance()
@@ -66,26 +69,28 @@ fn help(edit app: App) {
     if app.has_witnesses() {
       ui.text(
         "The rematches alone are seldom enough. Six witnesses are hidden in the bracket, and each can "
-          + "put five contenders in order. {about_the_warning}"
+          + "put five contenders in order. {about_the_warning}\n{about_hints}"
       )
     } else {
       ui.text(
         "There are just enough rematches. Those whom the true second beats will be your suspects for "
-          + "third, so match the contenders with fewest wins first. {about_the_warning}"
+          + "third, so match the contenders with fewest wins first. {about_the_warning}\n{about_hints}"
       )
     }
 
-    ui.row(() => {
-      key_list(moving_keys)
-      key_list(playing_keys)
-    })
+    ui.column(() => {
+      ui.row(() => {
+        key_list(moving_keys)
+        key_list(playing_keys)
+      })
 
-    if app.has_witnesses() {
-      ui.label("Press Space to read about the witnesses, or Enter to play.", style: looks.gold)
-      if ui.is_pressed(:char(' ')) { app.dialog = :help_on_witnesses }
-    } else {
-      ui.label("Press Enter to play.", style: looks.gold)
-    }
+      if app.has_witnesses() {
+        ui.label("Press Space to read about the witnesses, or Enter to play.", style: looks.gold)
+        if ui.is_pressed(:char(' ')) { app.dialog = :help_on_witnesses }
+      } else {
+        ui.label("Press Enter to play.", style: looks.gold)
+      }
+    })
 
     leaving_keys(edit app)
   })
