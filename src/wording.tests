@@ -187,3 +187,36 @@ test "no move is taken once the game is over" {
     expect player.notice() == "The inquiry is closed."
   }
 }
+
+// On draw 12, matches `name` with `first`, and then with each other contender for 2nd.
+fn after_meeting_everyone(name: Str, first: Str) -> Player {
+  var player = Player.new(14, draw_number: 12)
+  _ = player.press("1" + " ".repeat(14))
+  who = player.named(name)
+  player.play(:rematch(who, player.named(first)))
+  for rival in player.app.bracket().victims(player.named("Rex Foxock")) {
+    if rival != who and rival != player.named(first) { player.play(:rematch(who, rival)) }
+  }
+
+  player
+}
+
+test "the report names the last contender, though she didn't play" {
+  var player = after_meeting_everyone("Nico Gardon", "Priya Yarram")
+  expect player.notice()
+    == "Nico Gardon pins Yusuf Darrey, who went further in the tournament! "
+      + "Just one contender for 2nd is left: press p on Priya Yarram."
+  expect player.app.shortlist()[player.app.shortlist_row] == player.named("Nico Gardon")
+  player.press_on(player.named("Priya Yarram"), "p")
+  expect player.shows("2nd Priya Yarram")
+}
+
+test "the report names the last contender when she's its winner too" {
+  var player = after_meeting_everyone("Priya Yarram", "Zara Tangan")
+  expect player.notice()
+    == "Priya Yarram pins Yusuf Darrey, who went further in the tournament! "
+      + "Just one contender for 2nd is left: press p on Priya Yarram."
+  player.press_on(player.named("Priya Yarram"), "r")
+  expect player.at_table() == "Priya Yarram"
+  expect player.press("p").contains("2nd Priya Yarram") and player.at_table() is none
+}
