@@ -114,6 +114,38 @@ fn true_hints(names: [Text], model: Model) -> List<Text> {
   hints
 }
 
+// Whom a message that says to press p means, going by its words alone.
+fn nominee_in(message: Str, names: [Text]) -> Text {
+  whom = message.cut_text("ress p on ").1 else panic("it doesn't say on whom: {message}")
+  if whom == "that name." {
+    [name] = names.filter(
+      name => message.contains("{name} ")
+        or message.contains("{name},")
+        or message.contains("{name}.")
+    ) else panic("it should have just one name: {message}")
+    return name
+  }
+
+  if whom == "her." and message.contains("Only the first can be") {
+    order = message.cut_text("strongest first: ").1 else panic("there's no first in: {message}")
+    return order.cut(',').0
+  }
+
+  whom.trim_suffix(".")
+}
+
+// If the message says to press p, a copy of the player does so, and has to be accepted. Returns
+// whether it did say so.
+fn check_call_to_place(player: Player) -> Bool {
+  message = player.notice()
+  if not message.lower_ascii().words().has("p") { return false }
+  who = player.named(nominee_in(message, player.app.names.value))
+  var obedient = copy player
+  obedient.press_on(who, "p")
+  expect obedient.app.game.known.podium == player.app.game.known.podium + [who]
+  true
+}
+
 // Makes random moves to the end of a game. After each, it reads the screen and takes a hint.
 fn check_notices(draw_number: u32, rounds: Int, has_witnesses: Bool = false) {
   var player = Player.new(rounds, draw_number: draw_number, has_witnesses: has_witnesses)
@@ -130,6 +162,7 @@ fn check_notices(draw_number: u32, rounds: Int, has_witnesses: Bool = false) {
     notice = player.notice()
     checked = if ruling is :not_the_witness(_) { notice.cut(':').0 } else { notice[..] }
     expect true_notices(player.app.names.value, model, ruling).has(checked)
+    _ = check_call_to_place(player)
     if has_witnesses {
       expect player.frame.text()
         .contains("{model.hidden.size} hidden, {model.waiting.size} waiting")
@@ -139,6 +172,7 @@ fn check_notices(draw_number: u32, rounds: Int, has_witnesses: Bool = false) {
 
     _ = player.press("h")
     check_hint(player, model)
+    _ = check_call_to_place(player)
   }
 
   title = if model.podium.size == 4 { "You proved it" } else { "Out of rematches" }
@@ -156,6 +190,16 @@ test "the screen tells the truth about every move at full size" { check_notices(
 test "the screen tells the truth about every move with witnesses" {
   set_time_limit(120s)
   check_notices(u32(each(0, 1)), 14, has_witnesses: true)
+}
+
+test "after a rematch or a testimony, p is accepted on whomever the message means" {
+  var player = Player.with_witnesses(12), calls = List<Text>()
+  while not player.app.game.is_over() {
+    player.obey_hint()
+    if player.app.dialog is none and check_call_to_place(player) { calls.push(player.notice()) }
+  }
+
+  expect calls.map(call => call.contains(" testifies")) == [false, true, false]
 }
 
 test "the longest testimony fits the screen" {
