@@ -16,6 +16,7 @@ None.
 10. I never see the warning that a game can't be won in one that I could still win, even if that would take luck.
 11. The warning changes nothing about what I may do, or how the game ends.
 12. At 80 by 24 or more, with no dialog open, the screen says who is at the table whenever someone is, and never otherwise.
+13. When a message tells me to press `p`, it makes plain on whom, and that claim is accepted.
 
 ## Other rules
 - There are exactly 16,384 entrants, and the two losing semi-finalists share bronze.
@@ -24,6 +25,7 @@ None.
 - Places are claimed in order: second, third, fourth.
 - A refused claim names a rival who isn't ruled out, or else who beat the nominee.
 - Any two contestants without a place may have a rematch, whether or not they've met, unless a chain of wins already gives the result.
+- When just one contender is left after a rematch, its report names her, whether or not she played. The shortlist's highlight still goes to the winner.
 - "At the table:" has a row of its own, above the picks and the message. Like the picks' row, it's taken from the bracket and the lists.
 - The game is lost when no rematch is left, every witness has testified, and the next place still has two contenders or more.
 - The warning goes by the known results alone, as rule 2 demands. It comes at the move after which no strengths that fit them would let me win, and stays until the game is over.

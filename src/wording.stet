@@ -20,8 +20,8 @@ pub fn rematch(names: [Text], known: Evidence, played: Rematch) -> Text {
   is_upset = known.bracket.rounds_won(played.winner) < known.bracket.rounds_won(played.loser)
   ending = if is_upset { ", who went further in the tournament!" } else { "." }
   report = "{names[played.winner]} {verb} {names[played.loser]}{ending}"
-  if known.contenders().size > 1 { return report }
-  "{report} Just one contender for {ordinal(known.open_place())} is left: press p on that name."
+  [last] = known.contenders() else return report
+  "{report} Just one contender for {ordinal(known.open_place())} is left: press p on {names[last]}."
 }
 
 pub fn placing(name: Str, place: Size) -> Text {

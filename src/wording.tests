@@ -12,9 +12,9 @@ const ways_to_win = [
 fn reports_of(names: [Text], model: Model, played: Match) -> List<Text> {
   is_upset = model.rounds_won(played.loser) > model.rounds_won(played.winner)
   var ending: Text = if is_upset { ", who went further in the tournament!" } else { "." }
-  if model.contenders().size == 1 {
+  if model.contenders() is [last] {
     place = places_in_words[model.podium.size]
-    ending.add(" Just one contender for {place} is left: press p on that name.")
+    ending.add(" Just one contender for {place} is left: press p on {names[last]}.")
   }
 
   ways_to_win.map(verb => "{names[played.winner]} {verb} {names[played.loser]}{ending}")
