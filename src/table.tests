@@ -37,6 +37,17 @@ test "Esc, a hint, a refused rematch and giving up each clear the table, and cos
   expect player.at_table() is none and player.shows("Rematches left: 39")
 }
 
+test "a refused p leaves her at the table" {
+  var player = Player.new(14, draw_number: 12)
+  _ = player.press("1r{down}p")
+  expect player.notice().starts_with("The committee isn't convinced.")
+  expect player.at_table() == "Zara Tangan" and player.shows("Rematches left: 39")
+
+  _ = player.press("r")
+  expect player.notice() == "Priya Yarram outlasts Zara Tangan."
+  expect player.shows("Rematches left: 38")
+}
+
 fn key(letter: Char) -> Event { :key(:char(letter), :plain) }
 
 // Any key or click that the screen listens for, and more often one of the `favored` keys.
