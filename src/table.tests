@@ -1,6 +1,7 @@
 // A rematch that's waiting for an opponent, as the player sees it.
 import random { Rng }
 import extra/tui { Event }
+import ./game { Game }
 import ./player { Player, down, end, escape, home, left }
 
 test "whoever is at the table stays in view under other messages, until her rematch" {
@@ -79,16 +80,35 @@ fn Player.expect_nothing_hidden(self) {
   }
 }
 
-// Presses keys at random, and reads each screen that has no dialog.
+// Whether this event, which took the game from `before` to `after`, ends a wait. Nothing else may.
+fn ends_the_wait(event: Event, had_dialog: Bool, before: Game, after: Game) -> Bool {
+  (not had_dialog and event is :key(:escape | :char('r' | 'h'), :plain))
+    or after.known.witnesses.heard > before.known.witnesses.heard
+    or after.known.podium.size > before.known.podium.size
+    or after.has_given_up
+}
+
+// Presses keys at random, keeps its own note of who is waiting, and reads each screen that has no
+// dialog.
 fn check_table(take player: Player, favored: Str, steps: Int) {
-  var rng = random.new(player.app.draw_number)
+  var rng = random.new(player.app.draw_number), waiting: Int? = none
   keys = favored.char_list().map(letter => key(letter)) + [:key(:down, :plain)]
   _ = player.press("1")
   for _ in 0..steps {
-    player.session.send_event(player.random_event(keys, edit rng))
+    (event, before) = (player.random_event(keys, edit rng), copy player.app.game)
+    had_dialog = player.app.dialog is not none
+    called: Int? = if event == key('r') and not had_dialog { player.highlighted() } else { none }
+    player.session.send_event(event)
     _ = player.press("")
+
+    if waiting is not none {
+      if ends_the_wait(event, had_dialog, before, player.app.game) { waiting = none }
+    } else if called is some(who) and not before.is_over() and not before.known.podium.has(who) {
+      waiting = who
+    }
+
     if player.app.dialog is not none { continue }
-    player.expect_table(player.app.challenger)
+    player.expect_table(waiting)
     player.expect_nothing_hidden()
   }
 }
