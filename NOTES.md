@@ -26,6 +26,7 @@ None.
 - A refused claim names a rival who isn't ruled out, or else who beat the nominee.
 - Any two contestants without a place may have a rematch, whether or not they've met, unless a chain of wins already gives the result.
 - When just one contender is left after a rematch, its report names her, whether or not she played. The shortlist's highlight still goes to the winner.
+- A rematch waits for its opponent until Esc, a second `r` (held or refused), a hint, a testimony, an accepted placing or giving up. Any other refused move leaves it waiting, and so does closing a dialog.
 - "At the table:" has a row of its own, above the picks and the message. Like the picks' row, it's taken from the bracket and the lists.
 - The game is lost when no rematch is left, every witness has testified, and the next place still has two contenders or more.
 - The warning goes by the known results alone, as rule 2 demands. It comes at the move after which no strengths that fit them would let me win, and stays until the game is over.
@@ -47,5 +48,4 @@ With `--witnesses`:
 - Witnesses testify in the order that they were found.
 - Each in a testimony counts as having beaten just the next one. A record lists rematches and testimony in the order that they came, as "re" and "tes".
 - Esc, a testimony, a rematch, an accepted placing or giving up clears the picks. A hint, a refused move or closing a dialog doesn't.
-- A testimony calls off a rematch that's waiting for an opponent.
 - While two or more contend and some witness has yet to testify, a hint calls for a witness if five or more contend or no rematch is left. It names and marks the contenders with the fewest wins, up to five, and doesn't pick them. If no witness is waiting, it names and marks the open lead's witness instead, and goes to her in the bracket if she has a place.

@@ -142,9 +142,9 @@ spec fn App.has_only_a_new_notice(self, before: App) -> Bool {
 pub fn App.nominate(edit self, who: Contestant) {
   claim if identical(@game, old @game) { @has_only_a_new_notice(old self) }
 
-  @challenger = none
   @game.award(who) catch refusal { return @refuse(refusal) }
   @picks.clear()
+  @challenger = none
   @visit(who)
   @shortlist_row = 0
   @say(:good, wording.placing(@name(who), @game.known.podium.size))
