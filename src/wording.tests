@@ -118,11 +118,7 @@ fn true_hints(names: [Text], model: Model) -> List<Text> {
 fn nominee_in(message: Str, names: [Text]) -> Text {
   whom = message.cut_text("ress p on ").1 else panic("it doesn't say on whom: {message}")
   if whom == "that name." {
-    [name] = names.filter(
-      name => message.contains("{name} ")
-        or message.contains("{name},")
-        or message.contains("{name}.")
-    ) else panic("it should have just one name: {message}")
+    [name] = names.filter(name => message.contains(name)) else panic("which name? {message}")
     return name
   }
 
