@@ -13,6 +13,7 @@ pub const home = "\x1b[H"
 pub const end = "\x1b[F"
 pub const escape = "\x1b"
 pub const backspace = "\x7f"
+pub const ctrl_h = "\x08"
 
 pub data Player { app: App, session: ui.Session, frame: Frame }
 

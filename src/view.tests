@@ -1,7 +1,7 @@
 import random
 import extra/tui { Event }
 import ./model { Model, Move }
-import ./player { Player, backspace, down, end, escape, home, left, up }
+import ./player { Player, backspace, ctrl_h, down, end, escape, home, left, up }
 
 test "the game opens on the last rounds, and can be zoomed and panned to the last entrant" {
   var player = Player.new(14)
@@ -101,6 +101,13 @@ test "Enter follows a match to the opponent, and Backspace retraces it" {
   expect player.app.subject() == champion and player.app.record_row == 1
   _ = player.press("\r21")
   expect player.app.subject() == champion
+}
+
+test "Ctrl-H goes back, and isn't a hint" {
+  var player = Player.new(14, draw_number: 12)
+  expect player.press("1\r").contains("╭ Zara Tangan ")
+  expect player.press(ctrl_h).contains("╭ Rex Foxock ")
+  expect player.press("gy").contains("and 0 hints.")
 }
 
 test "Space marks a name in any pane, and contenders head the shortlist" {
