@@ -110,6 +110,31 @@ test "Ctrl-H goes back, and isn't a hint" {
   expect player.press("gy").contains("and 0 hints.")
 }
 
+fn expect_ctrl_h_as_backspace(player: Player) {
+  var one = copy player, other = copy player
+  expect other.press(ctrl_h) == one.press(backspace)
+  expect other.frame.runs() == one.frame.runs() and other.app.trail == one.app.trail
+  expect other.app.hints == one.app.hints and other.app.challenger == one.app.challenger
+}
+
+test "Ctrl-H does just what Backspace does, in any pane or dialog" {
+  var player = Player.new(14, draw_number: u32(each(0..2)), has_witnesses: each(false, true))
+  var rng = random.new(player.app.draw_number)
+  _ = player.press("")
+  for keys in ["1 \r\r\r", "\t", "\t", "?", " ", "\rq", "ng", "y", "\r"] {
+    _ = player.press(keys)
+    expect_ctrl_h_as_backspace(player)
+  }
+
+  _ = player.press("n")
+  for _ in 0..40 {
+    events = player.session.active_events().filter(event => event != key('q'))
+    player.session.send_event(events[rng.below(events.size)])
+    _ = player.press("")
+    expect_ctrl_h_as_backspace(player)
+  }
+}
+
 test "Space marks a name in any pane, and contenders head the shortlist" {
   var player = Player.new(4)
   victims = player.app.bracket().victims(player.app.subject())
