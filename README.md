@@ -48,7 +48,7 @@ To begin, press Enter to close the rules, `1` for the champion's record, and Spa
 | Arrows, PgUp, PgDn, Home, End | Move through the bracket or a list |
 | `+` `-` | Zoom in and out |
 | Tab | Go from the bracket to the record to the shortlist |
-| Enter, Backspace | Follow the highlighted name, and go back |
+| Enter, Backspace | Follow the highlighted name, and go back. Ctrl-H is the same as Backspace |
 | `1` to `4` | Go to whoever has that place |
 | Space | Mark a name: ◆ if it could take the next place, and ◇ if it's ruled out |
 | `r` on one name and then another | Hold a rematch. Esc calls it off |

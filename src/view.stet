@@ -57,7 +57,8 @@ fn common_keys(edit app: App) {
     }
   }
 
-  if ui.is_pressed(:backspace) { app.go_back() }
+  // Some terminals send Ctrl-H for Backspace.
+  if ui.is_pressed(:backspace) or ui.is_pressed(:char('h'), mods: :ctrl) { app.go_back() }
   if ui.is_pressed(:escape) { app.cancel() }
   if app.has_witnesses() and ui.is_pressed(:char('t')) { app.ask_witness() }
   if app.game.is_over() {
