@@ -134,14 +134,7 @@ pub fn App.cancel(edit self) {
   if @challenger.take() is not none { @say(:plain, "The rematch is called off.") }
 }
 
-// This is all that a refused placing, search, pick or testimony may do.
-spec fn App.has_only_a_new_notice(self, before: App) -> Bool {
-  identical(self, App { ..before, notice: @notice })
-}
-
 pub fn App.nominate(edit self, who: Contestant) {
-  claim if identical(@game, old @game) { @has_only_a_new_notice(old self) }
-
   @game.award(who) catch refusal { return @refuse(refusal) }
   @picks.clear()
   @challenger = none
@@ -152,15 +145,11 @@ pub fn App.nominate(edit self, who: Contestant) {
 }
 
 pub fn App.find_witness(edit self, who: Contestant) {
-  claim if identical(@game, old @game) { @has_only_a_new_notice(old self) }
-
   @game.find_witness(who) catch refusal { return @refuse(refusal) }
   @say(:good, wording.witness_found(@name(who), @game.known))
 }
 
 pub fn App.toggle_pick(edit self, who: Contestant) {
-  claim if @picks == old @picks { @has_only_a_new_notice(old self) }
-
   if @picks.has(who) {
     @picks.retain(picked => picked != who)
     return @say(:plain, "{@name(who)} is no longer picked.")
@@ -172,8 +161,6 @@ pub fn App.toggle_pick(edit self, who: Contestant) {
 }
 
 pub fn App.ask_witness(edit self) {
-  claim if identical(@game, old @game) { @has_only_a_new_notice(old self) }
-
   // allow(slow-guard): there are at most five picks
   testimony = @game.testify(@picks) catch refusal { return @refuse(refusal) }
   @picks.clear()
