@@ -39,7 +39,7 @@ Priya Yarram outlasts Zara Tangan.
 It's laid out for a UTF-8 terminal of 80 by 24 or more.
 
 ## Playing
-The stronger wrestler always wins, so a loss to anyone who has no place yet rules a wrestler out of the next place. The committee accepts a name only when everyone else is ruled out. You may need every rematch, so match the contenders who have the fewest wins first.
+The stronger wrestler always wins, so a loss to anyone who has no place yet rules a wrestler out of the next place. The committee accepts a name only when everyone else is ruled out. You may need every rematch, so match the contenders who have the fewest wins first. Hints are sure to win only if you follow them from your first move.
 
 To begin, press Enter to close the rules, `1` for the champion's record, and Space to mark each name in it. Then press Tab for your shortlist, and `r`, Down, `r` for a rematch.
 
@@ -51,7 +51,7 @@ To begin, press Enter to close the rules, `1` for the champion's record, and Spa
 | Enter, Backspace | Follow the highlighted name, and go back. Ctrl-H is the same as Backspace |
 | `1` to `4` | Go to whoever has that place |
 | Space | Mark a name: ◆ if it could take the next place, and ◇ if it's ruled out |
-| `r` on one name and then another | Hold a rematch. Esc calls it off |
+| `r` on one name and then another | Hold a rematch. Until then, "At the table:" names the first, and Esc calls it off |
 | `p` | Claim the next place for a name |
 | `h`, `g`, `?`, `q` | Hint, give up, help, quit |
 | `v`, `n` | After the game: the verdict again, or a new tournament |
@@ -91,6 +91,7 @@ For every draw:
 - Testimony is true, and is about just the contenders whom you picked. You get it if and only if the game is on, a witness is waiting, and you've picked two to five contenders. It uses up that witness, and no rematch. You find a witness only by naming the open lead's witness.
 - The six witnesses are in different sections, never met the champion, and went out in rounds 7, 7, 6, 6, 5 and 4. That a lead fits its witness and nobody else is checked against the whole field as each lead is made.
 - You never get more rematches than the allowance. A refused move, a hint or a placing costs no rematch and no witness. You run out of rematches and lose just when none is left, every witness has testified and no place can be claimed.
+- A refused placing, search or testimony changes nothing but the message, and picking changes only that and the picks. So none of them calls off a rematch that's waiting for an opponent.
 - The warning is never false: once it's due, no moves prove all three places, whatever strengths fit the known results. It stays due until the game is over, and no longer. That it comes as soon as it could is only tested.
 - The reason for a refusal is true, including who is already known to be stronger than whom.
 - A record holds all of a contestant's results and no others, each with the right winner, and says rightly whether it came from a given round, a rematch or a testimony.
@@ -108,6 +109,9 @@ Where the proofs stop:
 - That the warning is never late. With 4 and 8 entrants it's compared with a search of every way to go on. In random games up to full size, the move that brought it is taken back and the game is then won, with strengths that fit.
 - That the screen shows the warning just when it's due, that it hides no report, place, pick or lead, and that moves, hints and endings are the same with it. The referee and the hints never read it.
 - What clears the picks, and that the lead, the counts of witnesses and the highlighted name's section stay in view.
+- What ends the wait for an opponent, and that "At the table:" names whoever is waiting, and hides no report, pick, lead, place or warning. That's read from the screen after random keys and clicks.
+- That a message which says to press `p` makes plain on whom, and that the claim is then accepted.
+- That the help shows whole at 80 by 24, below the top row, and that Ctrl-H does just what Backspace does.
 - That a player who goes only by the names in the hints on the screen wins.
 - That, without witnesses, the hints are sure to win wherever any way of pairing the contenders is, whichever of them have met so far. Every such position is tried with 8 and 16 entrants.
 - That two games with the same known results and different strengths draw the same screens, colors included, in small games and at full size.
@@ -118,4 +122,4 @@ Where the proofs stop:
 - The names and the layout.
 
 ## The code
-In src/, the rules are `bracket`, `evidence` (what the player knows), `leads`, `witnesses` and `game` (the referee). `advice` is the careful player, and `fairness` proves that she always wins. `outlook` says when a game can't be won, by the sums in `workload`, and `lost_causes` proves that such a game really is lost. `app` holds the interface's state, which `view`, `chart`, `sidebar`, `search` and `dialogs` draw, and `secrecy` proves that it gives no strength away. The tests of the screen share `player.tests`, which types and reads, and `model.tests`, the plain model.
+In src/, the rules are `bracket`, `evidence` (what the player knows), `leads`, `witnesses` and `game` (the referee). `advice` is the careful player, and `fairness` proves that she always wins. `outlook` says when a game can't be won, by the sums in `workload`, and `lost_causes` proves that such a game really is lost. `app` holds the interface's state, which `view`, `chart`, `sidebar`, `search` and `dialogs` draw, and `secrecy` proves that it gives no strength away. `refusals` proves what a refused move leaves alone. The tests of the screen share `player.tests`, which types and reads, and `model.tests`, the plain model.

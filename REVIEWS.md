@@ -1,5 +1,7 @@
 # Reviews
 
+The owner has settled all five questions below. The warning still goes by the known results alone, and the other four were mended.
+
 ## 2027-01-08, at 8089e74
 **No bug was found.**
 
