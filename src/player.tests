@@ -1,6 +1,7 @@
 // A player for the tests of the screen. A Session runs the view with no terminal.
+import random { Rng }
 import extra/term_ui as ui
-import extra/tui { Frame }
+import extra/tui { Event, Frame }
 import ./app { App }
 import ./game { Game, with_witnesses }
 import ./model { Model, Move }
@@ -14,6 +15,10 @@ pub const end = "\x1b[F"
 pub const escape = "\x1b"
 pub const backspace = "\x7f"
 pub const ctrl_h = "\x08"
+
+pub fn key(letter: Char) -> Event { :key(:char(letter), :plain) }
+
+pub fn letter_keys(letters: Str) -> List<Event> { letters.char_list().map(letter => key(letter)) }
 
 pub data Player { app: App, session: ui.Session, frame: Frame }
 
@@ -59,6 +64,20 @@ pub fn Player.press(edit self, keys: Str) -> Text {
   edit app = @app
   @frame = @session.render((edit provider) => with ui.View = edit provider { view.show(edit app) })
   @frame.text()
+}
+
+pub fn Player.send(edit self, event: Event) {
+  @session.send_event(event)
+  _ = @press("")
+}
+
+// Any key or click that the screen listens for, but none of the letters in `except`. Each of the
+// `favored` comes up a third as often as all of those together, whether or not it's listened for.
+pub fn Player.random_event(self, edit rng: Rng, except: Str = "", favored: [Event] = []) -> Event {
+  if favored.get(rng.below(favored.size + 3)) is some(event) { return event }
+  left_out = letter_keys(except)
+  events = @session.active_events().filter(event => not left_out.has(event))
+  events[rng.below(events.size)]
 }
 
 // Puts the bracket's cursor on `who`, and gives it the focus.

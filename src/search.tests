@@ -132,10 +132,7 @@ test "the lead and the highlighted wrestler's section stay in view, in any pane"
   (reader, clues) = (Reader.of(player), player.clues(6, 0))
   _ = player.press("1{down.repeat(9)}     ")
   for _ in 0..150 {
-    event = rng.choice(player.session.active_events()) else panic("some key does something")
-    if event is :key(:char('g' | 'q' | 'w' | '?'), _) { continue }
-    player.session.send_event(event)
-    _ = player.press("")
+    player.send(player.random_event(edit rng, except: "gqw?"))
     who = player.highlighted()
     expect player.clues(6, 0) == clues
     expect player.lead_lines(6, 0)[2] == "{reader.names[who]} is {reader.section(who)}."

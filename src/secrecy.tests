@@ -65,13 +65,10 @@ fn Twins.probe(edit self, edit rng: Rng) {
 // Presses any keys that the screen listens for, until there's a fair way to tell the games apart.
 fn Twins.wander(edit self, steps: Int, edit rng: Rng) {
   for _ in 0..steps {
-    events = @one.session.active_events()
-    expect events == @other.session.active_events()
-    event = events[rng.below(events.size)]
-    @one.session.send_event(event)
-    @other.session.send_event(event)
-    _ = @one.press("")
-    _ = @other.press("")
+    expect @one.session.active_events() == @other.session.active_events()
+    event = @one.random_event(edit rng)
+    @one.send(event)
+    @other.send(event)
     if @can_be_told_apart() { return }
     @expect_one_screen()
   }

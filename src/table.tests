@@ -1,8 +1,8 @@
 // A rematch that's waiting for an opponent, as the player sees it.
-import random { Rng }
+import random
 import extra/tui { Event }
 import ./game { Game }
-import ./player { Player, down, end, escape, home, left }
+import ./player { Player, down, end, escape, home, key, left, letter_keys }
 
 test "whoever is at the table stays in view under other messages, until her rematch" {
   var player = Player.with_witnesses(12)
@@ -49,15 +49,6 @@ test "a refused p leaves her at the table" {
   expect player.shows("Rematches left: 38")
 }
 
-fn key(letter: Char) -> Event { :key(:char(letter), :plain) }
-
-// Any key or click that the screen listens for, and more often one of the `favored` keys.
-fn Player.random_event(self, favored: [Event], edit rng: Rng) -> Event {
-  events = @session.active_events().filter(event => event != key('q'))
-  pool = if @app.dialog is none and rng.below(3) > 0 { favored } else { events[..] }
-  pool[rng.below(pool.size)]
-}
-
 fn Player.expect_table(self, waiting: Int?) {
   name = waiting.map(who => copy @app.name(who))
   expect @at_table() == name
@@ -92,14 +83,15 @@ fn ends_the_wait(event: Event, had_dialog: Bool, before: Game, after: Game) -> B
 // dialog.
 fn check_table(take player: Player, favored: Str, steps: Int) {
   var rng = random.new(player.app.draw_number), waiting: Int? = none
-  keys = favored.char_list().map(letter => key(letter)) + [:key(:down, :plain)]
+  keys = letter_keys(favored) + [:key(:down, :plain)]
   _ = player.press("1")
   for _ in 0..steps {
-    (event, before) = (player.random_event(keys, edit rng), copy player.app.game)
-    had_dialog = player.app.dialog is not none
+    (had_dialog, before) = (player.app.dialog is not none, copy player.app.game)
+
+    // Favoring keys in a dialog would only keep it open for longer.
+    event = player.random_event(edit rng, except: "q", favored: if had_dialog { [] } else { keys })
     called: Int? = if event == key('r') and not had_dialog { player.highlighted() } else { none }
-    player.session.send_event(event)
-    _ = player.press("")
+    player.send(event)
 
     if waiting is not none {
       if ends_the_wait(event, had_dialog, before, player.app.game) { waiting = none }

@@ -1,7 +1,6 @@
 import random
-import extra/tui { Event }
 import ./model { Model, Move }
-import ./player { Player, backspace, ctrl_h, down, end, escape, home, left, up }
+import ./player { Player, backspace, ctrl_h, down, end, escape, home, key, left, letter_keys, up }
 
 test "the game opens on the last rounds, and can be zoomed and panned to the last entrant" {
   var player = Player.new(14)
@@ -14,19 +13,11 @@ test "the game opens on the last rounds, and can be zoomed and panned to the las
   expect player.app.subject() == 16_383
 }
 
-type Choices = List<u8> where it.size <= 100
-
-test "any keys can be pressed on a screen of any size" (columns: u8, rows: u8, choices: Choices) {
-  var player = Player.new(4, (Int(columns), Int(rows)))
+test "any keys can be pressed on a screen of any size" (columns: u8, rows: u8, seed: u32) {
+  var player = Player.new(4, (Int(columns), Int(rows))), rng = random.new(seed)
   _ = player.press("")
-  for choice in choices {
-    events = player.session.active_events()
-    player.session.send_event(events[choice % events.size])
-    _ = player.press("")
-  }
+  for _ in 0..100 { player.send(player.random_event(edit rng)) }
 }
-
-fn key(letter: Char) -> Event { :key(:char(letter), :plain) }
 
 // Sends any keys and clicks that the screen listens for, and more often the `favored` keys, to
 // the end of a game or its first testimony. The model is told only of the keys that make a move,
@@ -36,23 +27,16 @@ fn check_keys(take player: Player, favored: Str) {
   var marks = Set<Int>()
   _ = player.press("")
   while not model.is_over() and not model.matches.any(each => each.is_testimony) {
-    events = player.session.active_events().filter(event => event != key('g') and event != key('q'))
-    event = if favored.char_list().get(rng.below(favored.size + 3)) is some(letter) {
-      key(letter)
-    } else {
-      events[rng.below(events.size)]
-    }
-
+    event = player.random_event(edit rng, except: "gq", favored: letter_keys(favored))
     target: Int? = if player.app.dialog is none { player.highlighted() } else { none }
     challenger = copy player.app.challenger
-    player.session.send_event(event)
-    screen = player.press("")
+    player.send(event)
 
     if target is some(who) {
       if event == key('p') { _ = model.play(:nominate(who)) }
       if event == key('r') and challenger is some(first) { _ = model.play(:rematch(first, who)) }
       if event == key('r') and challenger is none and not model.podium.has(who) {
-        expect player.app.challenger == who and screen.contains("»{player.app.name(who)}")
+        expect player.app.challenger == who and player.shows("»{player.app.name(who)}")
       }
 
       if model.has_witnesses {
@@ -128,9 +112,7 @@ test "Ctrl-H does just what Backspace does, in any pane or dialog" {
 
   _ = player.press("n")
   for _ in 0..40 {
-    events = player.session.active_events().filter(event => event != key('q'))
-    player.session.send_event(events[rng.below(events.size)])
-    _ = player.press("")
+    player.send(player.random_event(edit rng, except: "q"))
     expect_ctrl_h_as_backspace(player)
   }
 }
