@@ -1,6 +1,6 @@
 import random
 import ./model { Match, Model }
-import ./player { Player, cells }
+import ./player { Player, cells, down, left, page_down, page_up, right, up }
 
 // The rows on which `name` starts in this column of the screen.
 fn rows_naming(screen: Str, column: Int, name: Str) -> List<Int> {
@@ -15,7 +15,7 @@ fn rows_naming(screen: Str, column: Int, name: Str) -> List<Int> {
 test "each match is drawn with its winner between the two who played it" {
   draw_number = u32(each(0..4))
   var player = Player.new(4, (120, 40), draw_number)
-  screen = player.press("")
+  screen = player.frame.text()
   headings = screen.lines()[2]
   columns = ["Round 1", "Quarter-final", "Semi-final", "Final", "Champion"].map(
     heading => headings.find_bytes(heading) else panic("every round fits")
@@ -83,7 +83,7 @@ fn Picture.check_round(self, column: Int, round: Int, is_last_in_view: Bool) -> 
   count
 }
 
-const moving_keys = ["+", "+", "-", "\x1b[A", "\x1b[B", "\x1b[C", "\x1b[D", "\x1b[5~", "\x1b[6~"]
+const moving_keys = ["+", "+", "-", up, down, right, left, page_up, page_down]
 
 test "at full size, each line leads to the match's winner, wherever the view is moved" {
   (width, height) = each((80, 24), (81, 61), (140, 38))

@@ -123,7 +123,7 @@ test "the help says that hints are sure to win only from the first move" {
 
 // Every page of the help, with its rows joined. Each has to show whole, below the top row.
 fn read_help(edit player: Player) -> Text {
-  screen = player.press("")
+  screen = player.frame.text()
   var titles: List<Text> = ["Who was really second?"], help = ""
   if player.app.has_witnesses() { titles.push("The witnesses") }
   for page, title in titles {
@@ -178,8 +178,7 @@ test "the help shows whole, and leaves nothing out, at 80 by 24 or more" {
 test "hints can lose after one wasted rematch, and the help has said so" {
   var player = Player.new(14, draw_number: u32(each(12..=17)))
   help = read_help(edit player)
-  first_round = player.model().matches
-  player.play(:rematch(first_round[0].loser, first_round[1].loser))
+  player.waste_rematch()
   expect player.shows("Rematches left: 38")
   while not player.app.game.is_over() { player.obey_hint() }
   expect player.shows("Out of rematches")

@@ -9,7 +9,10 @@ import ./view
 
 pub const up = "\x1b[A"
 pub const down = "\x1b[B"
+pub const right = "\x1b[C"
 pub const left = "\x1b[D"
+pub const page_up = "\x1b[5~"
+pub const page_down = "\x1b[6~"
 pub const home = "\x1b[H"
 pub const end = "\x1b[F"
 pub const escape = "\x1b"
@@ -22,33 +25,26 @@ pub fn letter_keys(letters: Str) -> List<Event> { letters.char_list().map(letter
 
 pub data Player { app: App, session: ui.Session, frame: Frame }
 
+// She starts at the first screen, with the help closed.
 pub fn Player.new(
   rounds: Int,
   size: (Int, Int) = (80, 24),
   draw_number: u32 = 7,
   has_witnesses: Bool = false,
 ) -> Player {
-  Player {
+  var player = Player {
     app: App.new(draw_number, rounds, has_witnesses),
     session: ui.Session.new(size),
     frame: Frame.new(size),
   }
-}
 
-pub fn Player.with_witnesses(draw_number: u32) -> Player {
-  var player = Player.new(14, draw_number: draw_number, has_witnesses: true)
   _ = player.press("")
   player
 }
 
-pub fn Player.named(self, name: Str) -> Int {
-  @app.names.value.find_where(each => each == name) else panic("nobody is called {name}")
-}
-
-// A model of this game as it began. Who its witnesses should be is checked in `search`'s tests.
-pub fn Player.model(self) -> Model {
-  witnesses = @app.game.known.witnesses.leads.map(lead => Int(lead.witness))
-  Model.of_draw(@app.draw_number, @app.bracket().rounds, witnesses)
+// Only the full tournament has room for leads.
+pub fn Player.with_witnesses(draw_number: u32) -> Player {
+  Player.new(14, draw_number: draw_number, has_witnesses: true)
 }
 
 // Starts the game again, with the same names and leads, and these strengths.
@@ -57,6 +53,18 @@ pub fn Player.redeal(edit self, strengths: [Int]) {
     with_witnesses(Game.new(@app.bracket().rounds, strengths), @app.game.known.witnesses.leads)
   @go_to(@app.bracket().champion)
 }
+
+// A model of this game as it began. Who its witnesses should be is checked in `search`'s tests.
+pub fn Player.model(self) -> Model {
+  witnesses = @app.game.known.witnesses.leads.map(lead => Int(lead.witness))
+  Model.of_draw(@app.draw_number, @app.bracket().rounds, witnesses)
+}
+
+pub fn Player.named(self, name: Str) -> Int {
+  @app.names.value.find_where(each => each == name) else panic("nobody is called {name}")
+}
+
+// --- Typing ---
 
 // Returns the text on the screen after these keys are typed.
 pub fn Player.press(edit self, keys: Str) -> Text {
@@ -91,18 +99,22 @@ pub fn Player.press_on(edit self, who: Int, key: Str) {
   _ = @press(key)
 }
 
-pub fn Player.play(edit self, move: Move) {
-  match move {
-    :nominate(who) => @press_on(who, "p")
-    :find(who) => @press_on(who, "w")
-    :pick(who) => @press_on(who, "a")
-    :testify => _ = @press("t")
-    :rematch(a, b) => {
-      @press_on(a, "r")
-      if @app.challenger is not none { @press_on(b, "r") }
-    }
+// Moves down the focused list until this name is highlighted.
+fn Player.select_name(edit self, name: Str) {
+  _ = @press(home)
+  for _ in 0..50 {
+    if ui.highlighted_text(@frame).contains("{name} ") { return }
+    _ = @press(down)
   }
+
+  panic("{name} isn't in the list")
 }
+
+// --- Reading the screen ---
+
+pub fn Player.shows(self, text: Str) -> Bool { @frame.text().contains(text) }
+
+pub fn Player.is_warned(self) -> Bool { @shows("This game can't be won") }
 
 // The message at the foot of the screen, with its two rows joined.
 pub fn Player.notice(self) -> Text {
@@ -110,14 +122,27 @@ pub fn Player.notice(self) -> Text {
   screen.lines()[@frame.rows - 3..@frame.rows - 1].join(" ").trim()
 }
 
-// What a row of the screen has in these columns. No character there is wider than one.
-pub fn cells(row: Str, from: Int, to: Int) -> Text {
-  var text = ""
-  for column, cell in row.char_list() {
-    if from <= column < to { text.push_char(cell) }
+// The row above the message, if it lists picks.
+pub fn Player.picked(self) -> Text? {
+  screen = @frame.text()
+  copy try screen.lines()[@frame.rows - 4].strip_prefix("Picked: ")
+}
+
+// Who the screen says is waiting for an opponent.
+pub fn Player.at_table(self) -> Text? {
+  screen = @frame.text()
+  rest = try screen.cut_text("At the table:").1
+  copy rest.cut('\n').0.trim()
+}
+
+// The one contestant whose name is highlighted.
+pub fn Player.highlighted(self) -> Int {
+  text = "{ui.highlighted_text(@frame).trim()} "
+  [name] = @app.names.value.filter(name => text.contains("{name} ")) else {
+    panic("one name should be highlighted, and not {text}")
   }
 
-  text
+  @app.names.value.find(name) else panic("it's one of the names")
 }
 
 // The lines of the box that has this title, with single spaces and no blank lines.
@@ -136,25 +161,60 @@ pub fn Player.pane(self, title: Str) -> List<Text> {
   lines
 }
 
-// The one contestant whose name is highlighted.
-pub fn Player.highlighted(self) -> Int {
-  text = "{ui.highlighted_text(@frame).trim()} "
-  [name] = @app.names.value.filter(name => text.contains("{name} ")) else {
-    panic("one name should be highlighted, and not {text}")
+// What a row of the screen has in these columns. No character there is wider than one.
+pub fn cells(row: Str, from: Int, to: Int) -> Text {
+  var text = ""
+  for column, cell in row.char_list() {
+    if from <= column < to { text.push_char(cell) }
   }
 
-  @app.names.value.find(name) else panic("it's one of the names")
+  text
 }
 
-// Moves down the focused list until this name is highlighted.
-fn Player.select_name(edit self, name: Str) {
-  _ = @press(home)
-  for _ in 0..50 {
-    if ui.highlighted_text(@frame).contains("{name} ") { return }
-    _ = @press(down)
-  }
+// --- Playing ---
 
-  panic("{name} isn't in the list")
+pub fn Player.play(edit self, move: Move) {
+  match move {
+    :nominate(who) => @press_on(who, "p")
+    :find(who) => @press_on(who, "w")
+    :pick(who) => @press_on(who, "a")
+    :testify => _ = @press("t")
+    :rematch(a, b) => {
+      @press_on(a, "r")
+      if @app.challenger is not none { @press_on(b, "r") }
+    }
+  }
+}
+
+pub fn Player.find_next_witness(edit self) {
+  lead = @app.game.known.witnesses.open_lead() else panic("a lead is open")
+  @press_on(copy lead.witness, "w")
+}
+
+fn Player.two_with_fewest_wins(self) -> (Int, Int) {
+  known = @app.game.known
+  [a, b, ..] = known.contenders().sorted_by(who => known.wins(who)) else panic("two contend")
+  (a, b)
+}
+
+pub fn Player.match_fewest_wins(edit self, times: Int) {
+  for _ in 0..times {
+    (a, b) = @two_with_fewest_wins()
+    @play(:rematch(a, b))
+  }
+}
+
+pub fn Player.ask_about_two_with_fewest_wins(edit self) {
+  (a, b) = @two_with_fewest_wins()
+  for move in [Move.pick(a), :pick(b), :testify] { @play(move) }
+}
+
+// Matches two first-round losers from the top of the draw, and two others each time.
+pub fn Player.waste_rematch(edit self) {
+  spent = @app.game.known.rematches_spent()
+  winners = copy @app.bracket().survivors_of(1)[2 * spent..2 * spent + 2]
+  @play(:rematch(winners[0] ^ 1, winners[1] ^ 1))
+  expect @app.game.known.rematches_spent() == spent + 1
 }
 
 // Asks for a hint and does what it says, going only by the names on the screen.
@@ -190,40 +250,5 @@ pub fn Player.expect_to_win_by_hints(edit self) {
     expect not @is_warned()
   }
 
-  expect @frame.text().contains("You proved it")
-}
-
-// The row above the message, if it lists picks.
-pub fn Player.picked(self) -> Text? {
-  screen = @frame.text()
-  copy try screen.lines()[@frame.rows - 4].strip_prefix("Picked: ")
-}
-
-// Who the screen says is waiting for an opponent.
-pub fn Player.at_table(self) -> Text? {
-  screen = @frame.text()
-  rest = try screen.cut_text("At the table:").1
-  copy rest.cut('\n').0.trim()
-}
-
-pub fn Player.shows(self, text: Str) -> Bool { @frame.text().contains(text) }
-
-pub fn Player.is_warned(self) -> Bool { @shows("This game can't be won") }
-
-pub fn Player.find_next_witness(edit self) {
-  lead = @app.game.known.witnesses.open_lead() else panic("a lead is open")
-  @press_on(copy lead.witness, "w")
-}
-
-pub fn Player.two_with_fewest_wins(self) -> (Int, Int) {
-  known = @app.game.known
-  [a, b, ..] = known.contenders().sorted_by(who => known.wins(who)) else panic("two contend")
-  (a, b)
-}
-
-pub fn Player.match_fewest_wins(edit self, times: Int) {
-  for _ in 0..times {
-    (a, b) = @two_with_fewest_wins()
-    @play(:rematch(a, b))
-  }
+  expect @shows("You proved it")
 }

@@ -80,8 +80,8 @@ fn check_refusal(edit player: Player, reader: Reader, clues: [Text], who: Int) {
 
 test "the first lead fits one of eight, and w is refused on the others" {
   var player = Player.with_witnesses(12)
-  (reader, opening) = (Reader.of(player), player.press(""))
-  expect opening.contains("Rematches left: 15") and opening.contains("2nd: 14 contenders")
+  reader = Reader.of(player)
+  expect player.shows("Rematches left: 15") and player.shows("2nd: 14 contenders")
 
   clues = player.clues(6, 0)
   suspects = reader.fitting(clues[..2])
@@ -89,7 +89,7 @@ test "the first lead fits one of eight, and w is refused on the others" {
   expect clues[1] == "out in round 7" and suspects.size == 8
   for who in suspects.filter(other => other != witness) + [player.named("Rex Foxock")] {
     check_refusal(edit player, reader, clues, who)
-    expect player.clues(6, 0) == clues and player.frame.text().contains("Rematches left: 15")
+    expect player.clues(6, 0) == clues and player.shows("Rematches left: 15")
   }
 
   player.press_on(witness, "w")
@@ -224,7 +224,7 @@ test "a hint leads to a witness who already has a place" {
 
   player.play(:nominate(witness))
   player.obey_hint()
-  expect player.frame.text().contains("0 hidden, 1 waiting")
+  expect player.shows("0 hidden, 1 waiting")
 }
 
 test "the hints win draw 12 with six witnesses and two rematches" {
@@ -265,8 +265,7 @@ test "the game outlasts its rematches, and is lost with the sixth testimony" {
   player.match_fewest_wins(13)
   player.play(:nominate(player.named("Priya Yarram")))
   player.match_fewest_wins(2)
-  screen = player.frame.text()
-  expect screen.contains("3rd: 12 contenders") and screen.contains("Rematches left: 0")
+  expect player.shows("3rd: 12 contenders") and player.shows("Rematches left: 0")
 
   player.match_fewest_wins(1)
   expect player.notice() == "There are no rematches left, but a witness has yet to testify."
@@ -277,9 +276,7 @@ test "the game outlasts its rematches, and is lost with the sixth testimony" {
   for _ in 0..6 { player.find_next_witness() }
   for _ in 0..6 {
     expect player.app.dialog is none
-    (a, b) = player.two_with_fewest_wins()
-    player.press_on(a, "a")
-    player.press_on(b, "at")
+    player.ask_about_two_with_fewest_wins()
   }
 
   expect player.pane("Out of rematches")[11] == "6 witnesses testified."
@@ -289,6 +286,6 @@ test "the game outlasts its rematches, and is lost with the sixth testimony" {
 test "a game with witnesses can be played on a screen of any size" {
   size = each((0, 0), (1, 1), (30, 9), (80, 6), (200, 60))
   var player = Player.new(14, size, has_witnesses: true)
-  for keys in ["", "hw", "ha{down}a", "t", "+-? ", "\rgy"] { _ = player.press(keys) }
+  for keys in ["hw", "ha{down}a", "t", "+-? ", "\rgy"] { _ = player.press(keys) }
   expect player.app.game.is_over()
 }

@@ -85,13 +85,13 @@ test "the shortlist and the header follow the results" {
   player.play(:rematch(6, 1))
   expect player.pane("Shortlist")
     == ["◆{name[3]} 0 wins", "◆{name[1]} 2 wins", "◇{name[6]} ruled out"]
-  expect player.frame.text().contains("1st {name[2]}   2nd: 2 contenders   3rd ?   4th ?")
+  expect player.shows("1st {name[2]}   2nd: 2 contenders   3rd ?   4th ?")
 
   player.play(:rematch(3, 1))
   player.play(:nominate(3))
   player.play(:nominate(1))
   expect player.pane("Shortlist") == ["◆{name[6]} 2 wins"]
-  expect player.frame.text().contains("2nd {name[3]}   3rd {name[1]}   4th: 2 contenders")
+  expect player.shows("2nd {name[3]}   3rd {name[1]}   4th: 2 contenders")
 
   player.press_on(4, " ")
   _ = player.press("gy\r")

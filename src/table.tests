@@ -118,8 +118,7 @@ test "the screen says who is at the table in a game with witnesses too" {
 
 test "the table and the warning are in view together" {
   var player = Player.new(14, draw_number: 12)
-  _ = player.press(left.repeat(13) + home)
-  while not player.is_warned() { _ = player.press("r{down}{down}r{down}{down}") }
+  while not player.is_warned() { player.waste_rematch() }
   _ = player.press("1r")
   expect player.at_table() == "Zara Tangan" and player.is_warned()
   player.expect_nothing_hidden()

@@ -4,9 +4,8 @@ import ./player { Player, backspace, ctrl_h, down, end, escape, home, key, left,
 
 test "the game opens on the last rounds, and can be zoomed and panned to the last entrant" {
   var player = Player.new(14)
-  opening = player.press("")
-  expect opening.contains("16,384 entrants") and opening.contains("Champion")
-  expect opening.contains("├★{player.app.name(player.app.bracket().champion)}")
+  expect player.shows("16,384 entrants") and player.shows("Champion")
+  expect player.shows("├★{player.app.name(player.app.bracket().champion)}")
 
   bottom = player.press("+".repeat(14) + left + left + end + down)
   expect bottom.contains("Round 1 ") and bottom.contains("16,384 {player.app.name(16_383)}")
@@ -15,7 +14,6 @@ test "the game opens on the last rounds, and can be zoomed and panned to the las
 
 test "any keys can be pressed on a screen of any size" (columns: u8, rows: u8, seed: u32) {
   var player = Player.new(4, (Int(columns), Int(rows))), rng = random.new(seed)
-  _ = player.press("")
   for _ in 0..100 { player.send(player.random_event(edit rng)) }
 }
 
@@ -25,7 +23,6 @@ test "any keys can be pressed on a screen of any size" (columns: u8, rows: u8, s
 fn check_keys(take player: Player, favored: Str) {
   var model = player.model(), rng = random.new(player.app.draw_number)
   var marks = Set<Int>()
-  _ = player.press("")
   while not model.is_over() and not model.matches.any(each => each.is_testimony) {
     event = player.random_event(edit rng, except: "gq", favored: letter_keys(favored))
     target: Int? = if player.app.dialog is none { player.highlighted() } else { none }
@@ -74,7 +71,7 @@ test "Enter follows a match to the opponent, and Backspace retraces it" {
   var player = Player.new(14)
   champion = player.app.subject()
   victim = player.app.bracket().victims(champion)[1]
-  expect player.press("").contains("Proved 1st")
+  expect player.shows("Proved 1st")
 
   followed = player.press("\r{down}\r")
   expect player.app.subject() == victim and followed.contains("Could be 2nd")
@@ -104,7 +101,6 @@ fn expect_ctrl_h_as_backspace(player: Player) {
 test "Ctrl-H does just what Backspace does, in any pane or dialog" {
   var player = Player.new(14, draw_number: u32(each(0..2)), has_witnesses: each(false, true))
   var rng = random.new(player.app.draw_number)
-  _ = player.press("")
   for keys in ["1 \r\r\r", "\t", "\t", "?", " ", "\rq", "ng", "y", "\r"] {
     _ = player.press(keys)
     expect_ctrl_h_as_backspace(player)
@@ -185,7 +181,7 @@ test "a whole game is won with the keys, and the prizes are shown up" {
       player.call_from_shortlist(b)
     }
 
-    expect not player.press("").contains("Really")
+    expect not player.shows("Really")
     screen = player.press("p")
   }
 
@@ -199,17 +195,15 @@ test "a whole game is won with the keys, and the prizes are shown up" {
 
 test "wasting the rematches ends the game" {
   var player = Player.new(14)
-  _ = player.press(left.repeat(13) + home)
-  while not player.app.game.is_over() { _ = player.press("r{down}{down}r{down}{down}") }
-  screen = player.press("")
-  expect screen.contains("Out of rematches") and screen.count("not proved") == 3
-  expect screen.contains("39 of 39 rematches")
+  while not player.app.game.is_over() { player.waste_rematch() }
+  expect player.shows("Out of rematches") and player.frame.text().count("not proved") == 3
+  expect player.shows("39 of 39 rematches")
 }
 
 test "giving up and quitting a game in progress both ask first" {
   var player = Player.new(4)
   expect not player.press("1 gnqn").contains("Really") and not player.session.has_quit()
-  expect player.press("").contains("0 wins")
+  expect player.shows("0 wins")
   expect player.press("gy").contains("You gave up")
   expect not player.press("\r").contains("0 wins")
   _ = player.press("q")
@@ -247,9 +241,8 @@ test "the hints alone lead to a win, and are counted" {
     }
   }
 
-  screen = player.press("")
-  expect screen.contains("You proved it")
-  expect screen.contains("and {player.app.game.known.rematches_spent() + 3} hints")
+  expect player.shows("You proved it")
+  expect player.shows("and {player.app.game.known.rematches_spent() + 3} hints")
 }
 
 fn check_hints(draw_number: u32, rounds: Int) {
@@ -278,7 +271,7 @@ test "a hint names the open place, and marks those whom it names" {
   name = copy player.app.names.value
   _ = player.press("h")
   expect player.notice().starts_with("Hint: rematch {name[3]} and {name[1]}. Either could be 2nd,")
-  expect player.app.marks == [3, 1] and player.frame.text().contains("Rematches left: 6")
+  expect player.app.marks == [3, 1] and player.shows("Rematches left: 6")
 
   for move in [Move.rematch(3, 1), :rematch(1, 6), :nominate(3)] { player.play(move) }
   _ = player.press("h")
@@ -296,7 +289,7 @@ test "the help page fits a small terminal, and takes the game's keys while it's 
 
 test "a large screen opens on the whole field, with marks among the rounds that have no names" {
   var player = Player.new(14, (140, 38))
-  expect not player.press("").contains("·")
+  expect not player.shows("·")
 
   // The mark is in the record, the shortlist, the margin and the locator. In the locator, the star
   // would cover anyone whom the champion beat before round 10.

@@ -1,21 +1,11 @@
 // The warning that a game can't be won, as the player sees it.
 import ./player { Player, down, escape, left }
 
-fn draw_12() -> Player { Player.new(14, draw_number: 12) }
-
-// Matches two new first-round losers from Tariq Belrey's section each time. Returns how many of
-// these rematches left the warning in view.
-fn Player.waste(edit self, rematches: Int) -> Int {
-  first = @named("Tariq Belrey") / 1024 * 1024
-  section = List.filled_by(1024, line => first + line)
-  losers = section.filter(who => @app.bracket().rounds_won(who) == 0)
-  var warnings = 0
-  for pair in losers[..2 * rematches].chunks(2) {
-    @play(:rematch(pair[0], pair[1]))
-    if @is_warned() { warnings += 1 }
+fn Player.waste_unwarned(edit self, rematches: Int) {
+  for _ in 0..rematches {
+    @waste_rematch()
+    expect not @is_warned()
   }
-
-  warnings
 }
 
 fn Player.rivals_of(self, names: [Str]) -> List<Text> {
@@ -36,10 +26,11 @@ test "a player who follows the hints is never warned" {
 }
 
 test "the warning stays, whatever the player does, until she gives up" {
-  var player = draw_12()
+  var player = Player.new(14, draw_number: 12)
 
   // Thirteen would do, if Zara Tangan beat Priya Yarram and Mae Verham beat the other twelve.
-  expect player.waste(27) == 1
+  player.waste_unwarned(26)
+  player.waste_rematch()
   expect player.shows("This game can't be won. Press g to give up.")
   expect player.shows("Rematches left: 12") and player.shows("2nd: 14 contenders")
   last = player.app.game.known.findings[26]
@@ -74,8 +65,8 @@ fn Player.place_unwarned(edit self, name: Str) {
 }
 
 test "there's no warning in a game that takes luck to win" {
-  var player = draw_12()
-  expect player.waste(16) == 0
+  var player = Player.new(14, draw_number: 12)
+  player.waste_unwarned(16)
   player.beat_unwarned("Iris Hartrey", player.rivals_of([
     "Iris Hartrey", "Nico Gardon", "Priya Yarram",
   ]))
@@ -90,8 +81,8 @@ test "there's no warning in a game that takes luck to win" {
 }
 
 test "a place can still be claimed after the warning, and the game ends as it would have" {
-  var player = draw_12()
-  expect player.waste(20) == 0
+  var player = Player.new(14, draw_number: 12)
+  player.waste_unwarned(20)
   for rival in player.rivals_of(["Priya Yarram"]) { player.beat("Priya Yarram", rival) }
   expect player.is_warned()
     and player.shows("Rematches left: 6")
@@ -129,9 +120,7 @@ test "the warning comes when witnesses are wasted, and hides neither the lead no
   var player = with_only_witnesses_left(), warnings = List<Bool>()
   for _ in 0..5 {
     player.find_next_witness()
-    (a, b) = player.two_with_fewest_wins()
-    player.press_on(a, "a")
-    player.press_on(b, "at")
+    player.ask_about_two_with_fewest_wins()
     warnings.push(player.is_warned())
   }
 
@@ -156,8 +145,7 @@ test "the warning comes when witnesses are wasted, and hides neither the lead no
 
 test "the warning leaves room for the longest draw number" {
   var player = Player.new(14, draw_number: 4_294_967_295)
-  _ = player.press(left.repeat(13))
-  while not player.is_warned() { _ = player.press("r{down}{down}r{down}{down}") }
+  while not player.is_warned() { player.waste_rematch() }
   expect player.frame.text().lines()[0]
     == "This game can't be won. Press g to give up.  draw 4294967295  Rematches left: 12"
 }

@@ -150,7 +150,7 @@ fn check_notices(draw_number: u32, rounds: Int, has_witnesses: Bool = false) {
     move = model.random_move(edit rng)
     player.play(move)
     ruling = model.play(move)
-    expect player.frame.text().contains("Rematches left: {model.rematches_left}\n")
+    expect player.shows("Rematches left: {model.rematches_left}\n")
     if model.is_over() { break }
     if rounds <= 3 { expect player.is_warned() == not model.could_be_won() }
 
@@ -160,8 +160,7 @@ fn check_notices(draw_number: u32, rounds: Int, has_witnesses: Bool = false) {
     expect true_notices(player.app.names.value, model, ruling).has(checked)
     _ = check_call_to_place(player)
     if has_witnesses {
-      expect player.frame.text()
-        .contains("{model.hidden.size} hidden, {model.waiting.size} waiting")
+      expect player.shows("{model.hidden.size} hidden, {model.waiting.size} waiting")
       expect (player.picked() else "")
         == model.picks.map(who => copy player.app.name(who)).join(", ")
     }
@@ -172,7 +171,7 @@ fn check_notices(draw_number: u32, rounds: Int, has_witnesses: Bool = false) {
   }
 
   title = if model.podium.size == 4 { "You proved it" } else { "Out of rematches" }
-  expect player.frame.text().contains(title) and not player.is_warned()
+  expect player.shows(title) and not player.is_warned()
 }
 
 type SmallRounds = Int where 2 <= it <= 5
