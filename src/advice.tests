@@ -1,27 +1,16 @@
 import random
 import ./bracket { Rounds, full_rounds }
-import ./draw
 import ./evidence { Rematch }
-import ./game { Game, with_witnesses }
-import ./leads { Lead }
+import ./game { Game }
+import ./samples { follow, game_of }
 
-fn dealt(seed: Int, rounds: Rounds) -> Game {
-  var rng = random.new(seed)
-  Game.new(rounds, draw.deal(edit rng, rounds))
+fn dealt(seed: Int, rounds: Rounds, witnesses: Size = 0) -> Game {
+  game_of(rounds, samples.dealt(seed, rounds), witnesses)
 }
 
 fn played_out(take game: Game, choose: fn(Game) -> Advice) -> Game {
   while not game.is_over() { follow(edit game, choose(game)) }
   game
-}
-
-fn follow(edit game: Game, advice: Advice) {
-  match advice {
-    :award(who) => game.award(who)
-    :rematch(a, b) => _ = game.rematch(a, b)
-    :find_witness(who) => game.find_witness(who)
-    :testimony(picks) => _ = game.testify(picks)
-  }
 }
 
 fn hint_for(game: Game) -> Advice { advise(game.known, game.rematches_left()) }
@@ -32,7 +21,7 @@ fn first_two_by(known: Evidence, key: fn(Contestant) -> Int) -> Advice {
 }
 
 test "the advice starts with those who went out first" {
-  var game = Game.new(3, [3, 5, 7, 6, 0, 1, 4, 2])
+  var game = Game.new(3, samples.eight)
   expect hint_for(game) == :rematch(3, 1)
   _ = game.rematch(3, 1)
   expect hint_for(game) == :rematch(3, 6)
@@ -127,19 +116,8 @@ test "whichever contenders have met so far, the advice is sure to win if any pai
   expect worst_case(dealt(each(0..3), rounds).known).by_best_play == 3 * (rounds - 1)
 }
 
-// The advice doesn't read a lead's clues, so these witnesses are just the first in the draw.
-fn with_some_witnesses(take game: Game, count: Int) -> Game {
-  with_witnesses(game, List.filled_by(count, witness => Lead {
-    witness,
-    section: 0,
-    round: 1,
-    details: [],
-  }))
-}
-
 test "the advice calls for a witness while five contend, and for a rematch after that" {
-  // The champion, 63, beat 62, 61, 59, 55, 47 and 31 in that order.
-  var game = with_some_witnesses(Game.new(6, List.filled_by(64, who => who)), 2)
+  var game = game_of(6, samples.rising(6), witnesses: 2)
   for advice in [
     Advice.find_witness(0),
     :testimony([62, 61, 59, 55, 47]),
@@ -152,7 +130,7 @@ test "the advice calls for a witness while five contend, and for a rematch after
 }
 
 test "with no rematch left, the advice is to ask a witness about however many contend" {
-  var game = with_some_witnesses(Game.new(4, List.filled_by(16, who => who)), 2)
+  var game = game_of(4, samples.rising(4), witnesses: 2)
   expect hint_for(game) == :rematch(14, 13)
   _ = game.rematch(14, 13)
   expect hint_for(game) == :find_witness(0)
@@ -161,5 +139,5 @@ test "with no rematch left, the advice is to ask a witness about however many co
 }
 
 test "following the advice solves a game with six witnesses" {
-  expect played_out(with_some_witnesses(dealt(each(0..40), 14), 6), hint_for).outcome() == :solved
+  expect played_out(dealt(each(0..40), 14, witnesses: 6), hint_for).outcome() == :solved
 }

@@ -1,5 +1,7 @@
+import ./samples
+
 test "neighbors meet, and the stronger one goes through" {
-  bracket = Bracket.play(3, [3, 5, 7, 6, 0, 1, 4, 2])
+  bracket = Bracket.play(3, samples.eight)
   expect bracket.champion == 2
   expect bracket.survivors_of(1) == [1, 2, 5, 6]
   expect bracket.survivors_of(2) == [2, 6]
@@ -12,7 +14,7 @@ test "neighbors meet, and the stronger one goes through" {
 
 test "at full size, everyone but the champion is the victim of whoever beat them" {
   size = field_size(full_rounds)
-  bracket = Bracket.play(full_rounds, List.filled_by(size, who => who * 7919 % size))
+  bracket = Bracket.play(full_rounds, samples.scattered())
   var matches = 0
   for winner in 0..size {
     for earlier, loser in bracket.victims(winner) {

@@ -1,7 +1,9 @@
+import ./samples
+
 const small = Viewport { columns: 3, rows: 18 }
 
-// The lower line wins every match, so 255 is the champion.
-fn rising() -> Bracket { Bracket.play(8, List.filled_by(256, strength => strength)) }
+// 255 is the champion.
+fn rising() -> Bracket { Bracket.play(8, samples.rising(8)) }
 
 test "zooming in follows a contestant down to the first round, and zooming out comes back" {
   bracket = rising()

@@ -1,9 +1,5 @@
 import ./bracket { Bracket, full_rounds }
-
-fn dealt(seed: Int, rounds: Rounds) -> List<Int> {
-  var rng = random.new(seed)
-  deal(edit rng, rounds)
-}
+import ./samples { dealt }
 
 test "each strength is dealt once" (seed: Int, rounds: Rounds) {
   expect dealt(seed, rounds).sorted() == List.filled_by(field_size(rounds), strength => strength)

@@ -1,5 +1,6 @@
-// 2 beat 3, 1 and 6. 6 beat 7 and 5. 1 beat 0, and 5 beat 4.
-fn eight() -> Evidence { Evidence.new(Bracket.play(3, [3, 5, 7, 6, 0, 1, 4, 2])) }
+import ./samples
+
+fn eight() -> Evidence { Evidence.new(Bracket.play(3, samples.eight)) }
 
 test "the contenders for second are those whom the champion beat" {
   expect eight().contenders() == [1, 3, 6]

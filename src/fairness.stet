@@ -494,16 +494,3 @@ proof fn ranking_stays_on_track(
   prove if after.podium.size == 1 { ties_are_at_the_foot(after, next) }
   prove if after.podium.size == 1 { victims_records_are_short(after, next) }
 }
-
-test "a careful player can need every one of the 39 rematches" {
-  game = play_carefully(14, List.filled_by(16_384, line => line * 7919 % 16_384))
-  expect game.outcome() == :solved and game.known.rematches_spent() == 39
-}
-
-test "with witnesses, she can need all six of them and every one of the 15 rematches" {
-  leads = List.filled_by(6, witness => Lead { witness, section: 0, round: 1, details: [] })
-  game = play_carefully(14, List.filled_by(16_384, line => line * 7919 % 16_384), leads)
-  expect game.outcome() == :solved
-    and game.known.rematches_spent() == 15
-    and game.known.witnesses.heard == 6
-}

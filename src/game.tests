@@ -1,8 +1,8 @@
 import random
 import ./bracket { full_rounds }
+import ./samples
 
-// The true order begins 2, 3, 1, 6. The champion, 2, beat 3 in the first round and 6 in the final.
-fn eight() -> Game { Game.new(3, [3, 5, 7, 6, 0, 1, 4, 2]) }
+fn eight() -> Game { Game.new(3, samples.eight) }
 
 expect allowance(full_rounds) == 39 and allowance(full_rounds, 6) == 15
 
@@ -111,11 +111,9 @@ test "a placing is accepted just when every possible order agrees" (seed: u32) {
   }
 }
 
-// The champion, 63, beat 62, 61, 59, 55, 47 and 31, from the strongest down. With the witnesses, 1
-// and 9, there are seven rematches.
+// With these two witnesses, there are seven rematches.
 fn sixty_four() -> Game {
-  leads = [1, 9].map(witness => Lead { witness, section: 0, round: 2, details: [] })
-  with_witnesses(Game.new(6, List.filled_by(64, who => who)), leads)
+  with_witnesses(Game.new(6, samples.rising(6)), samples.blank_leads([1, 9]))
 }
 
 test "witnesses are found in the order of their leads" {

@@ -1,9 +1,8 @@
 import random { Rng }
 import ./advice { Advice }
 import ./evidence { Finding, findings_from }
-import ./game { with_witnesses }
-import ./leads { Lead }
 import ./model { Model }
+import ./samples { follow, game_of }
 
 // A game of any size can have witnesses here. They're the first in the draw, and all are waiting.
 fn opening(draw_number: u32, rounds: Int, witnesses: Int) -> Model {
@@ -17,23 +16,28 @@ fn opening(draw_number: u32, rounds: Int, witnesses: Int) -> Model {
 }
 
 fn refereed(strengths: [Int], rounds: Int, witnesses: Int) -> Game {
-  leads = List.filled_by(witnesses, witness => Lead { witness, section: 0, round: 1, details: [] })
-  var game = with_witnesses(Game.new(rounds, strengths), leads)
+  var game = game_of(rounds, strengths, witnesses)
   for who in 0..witnesses { game.find_witness(who) }
   game
 }
 
-fn Game.follow(edit self, move: Advice) {
-  match move {
-    :award(who) => @award(who)
-    :rematch(a, b) => _ = @rematch(a, b)
-    :find_witness(who) => @find_witness(who)
-    :testimony(picks) => _ = @testify(picks)
+// A move together with its result. A testimony's order has the strongest first.
+type Turn =
+  | award(Contestant)
+  | rematch(winner: Contestant, loser: Contestant)
+  | testimony(order: List<Contestant>)
+
+// The referee is told only the move, and decides the result itself.
+fn Turn.move(self) -> Advice {
+  match self {
+    :award(who) => :award(who)
+    :rematch(winner, loser) => :rematch(winner, loser)
+    :testimony(order) => :testimony(order)
   }
 }
 
-// Plays at random until something new is known, and returns the move that did it.
-fn Model.move_on(edit self, edit rng: Rng) -> Advice {
+// Plays at random until something new is known, and returns the turn that did it.
+fn Model.move_on(edit self, edit rng: Rng) -> Turn {
   loop {
     match @play(@random_move(edit rng)) {
       :played(played) => return :rematch(played.winner, played.loser)
@@ -50,16 +54,15 @@ test "a small game is hopeless just when a search of every way to go on finds no
   var game = refereed(model.strengths, rounds, witnesses)
   while not game.is_over() {
     expect is_hopeless(game.known, game.rematches_left()) == not model.could_be_won()
-    game.follow(model.move_on(edit rng))
+    follow(edit game, model.move_on(edit rng).move())
   }
 }
 
-// What would be known after a move, if those whom it names came out in that order.
-fn supposing(take known: Evidence, move: Advice) -> Evidence {
-  match move {
+// What would be known after this turn.
+fn supposing(take known: Evidence, turn: Turn) -> Evidence {
+  match turn {
     :award(who) => known.podium.push(who)
     :rematch(winner, loser) => known.findings.push(Finding { winner, loser, source: :rematch })
-    :find_witness(_) => known.witnesses.found += 1
     :testimony(order) => {
       known.findings.append(findings_from(order))
       known.witnesses.heard += 1
@@ -69,47 +72,47 @@ fn supposing(take known: Evidence, move: Advice) -> Evidence {
   known
 }
 
-// The moves and results that might help if this guess is right.
-fn lucky_moves(known: Evidence, guess: Guess) -> List<Advice> {
+// The turns that might help if this guess is right.
+fn lucky_turns(known: Evidence, guess: Guess) -> List<Turn> {
   contenders = known.contenders()
   if contenders is [who] { return [:award(who)] }
 
   leaders = [guess.second, guess.third].filter(who => contenders.has(who))
   rivals = contenders.filter(who => not leaders.has(who))
-  var moves = List<Advice>()
+  var turns = List<Turn>()
   if known.witnesses.waiting() > 0 {
     for count in 0..=leaders.size {
       for size in max(count, 2)..=min(count + rivals.size, 5) {
-        moves.push(:testimony(leaders[..count] + rivals[..size - count]))
+        turns.push(:testimony(leaders[..count] + rivals[..size - count]))
       }
     }
   }
 
-  if leaders is [second, third] { moves.push(:rematch(second, third)) }
+  if leaders is [second, third] { turns.push(:rematch(second, third)) }
   if rivals is [loser, ..] {
     for winner in contenders + known.beaten_by(guess.second) + known.beaten_by(guess.third) {
       if winner == loser or known.podium.has(winner) { continue }
-      if known.foregone_result(winner, loser) is none { moves.push(:rematch(winner, loser)) }
+      if known.foregone_result(winner, loser) is none { turns.push(:rematch(winner, loser)) }
     }
   }
 
-  moves
+  turns
 }
 
-// Goes on to the end by moves that keep the game from being hopeless.
-fn lucky_ending(take known: Evidence, rematches_left: Int) -> List<Advice> {
+// Goes on to the end by turns that keep the game from being hopeless.
+fn lucky_ending(take known: Evidence, rematches_left: Int) -> List<Turn> {
   allowance = known.rematches_spent() + rematches_left
-  var ending = List<Advice>()
+  var ending = List<Turn>()
   while known.podium.size < 4 {
-    moves = guesses(known, known.contenders()).flat_map(guess => lucky_moves(known, guess))
-    move = moves.first_where(each => {
+    turns = guesses(known, known.contenders()).flat_map(guess => lucky_turns(known, guess))
+    turn = turns.first_where(each => {
       next = supposing(known, each)
       next.rematches_spent() <= allowance
         and not is_hopeless(next, allowance - next.rematches_spent())
     }) else panic("it wasn't hopeless, but every move makes it so")
 
-    ending.push(move)
-    known = supposing(known, move)
+    ending.push(turn)
+    known = supposing(known, turn)
   }
 
   ending
@@ -119,25 +122,29 @@ fn lucky_ending(take known: Evidence, rematches_left: Int) -> List<Advice> {
 // strengths that fit both the game so far and the luck that it needs.
 fn check_last_chance(draw_number: u32, rounds: Int, witnesses: Int) {
   var model = opening(draw_number, rounds, witnesses), rng = random.new(draw_number)
-  var game = refereed(model.strengths, rounds, witnesses), moves = List<Advice>()
+  var game = refereed(model.strengths, rounds, witnesses), turns = List<Turn>()
   while not game.is_over() {
-    move = model.move_on(edit rng)
+    turn = model.move_on(edit rng)
     var next = game
-    next.follow(move)
+    follow(edit next, turn.move())
     if is_hopeless(next.known, next.rematches_left()) { break }
     game = next
-    moves.push(move)
+    turns.push(turn)
   }
 
-  moves.append(lucky_ending(game.known, game.rematches_left()))
+  turns.append(lucky_ending(game.known, game.rematches_left()))
   var results = opening(draw_number, rounds, witnesses)
-  for move in moves {
-    if move is :rematch(_, _) | :testimony(_) { results.hear(move.named().map(who => Int(who))) }
+  for turn in turns {
+    match turn {
+      :award(_) => {}
+      :rematch(winner, loser) => results.hear([winner, loser])
+      :testimony(order) => results.hear(order.map(who => Int(who)))
+    }
   }
 
   var lucky = refereed(results.other_strengths(edit rng), rounds, witnesses)
   expect lucky.known.bracket == game.known.bracket
-  for move in moves { lucky.follow(move) }
+  for turn in turns { follow(edit lucky, turn.move()) }
   expect lucky.outcome() == :solved
 }
 

@@ -1,6 +1,7 @@
 import random
 import ./model { Model }
 import ./player { Player }
+import ./samples
 
 fn record_in(model: Model, names: [Text], who: Int) -> List<Text> {
   model.matches.filter(each => each.winner == who or each.loser == who).map(each => {
@@ -76,10 +77,9 @@ test "a record tells the truth about testimony" {
   check_records(12, 14, has_witnesses: true)
 }
 
-// The true order is 2, 3, 1, 6, 0, 7, 5, 4.
 test "the shortlist and the header follow the results" {
   var player = Player.new(3)
-  player.redeal([3, 5, 7, 6, 0, 1, 4, 2])
+  player.redeal(samples.eight)
   name = copy player.app.names.value
   _ = player.press("1   ")
   player.play(:rematch(6, 1))

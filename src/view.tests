@@ -1,6 +1,7 @@
 import random
 import ./model { Model, Move }
 import ./player { Player, backspace, ctrl_h, down, end, escape, home, key, left, letter_keys, up }
+import ./samples
 
 test "the game opens on the last rounds, and can be zoomed and panned to the last entrant" {
   var player = Player.new(14)
@@ -267,7 +268,7 @@ test "the hints win a game that began with a rematch of the player's own" {
 
 test "a hint names the open place, and marks those whom it names" {
   var player = Player.new(3)
-  player.redeal([3, 5, 7, 6, 0, 1, 4, 2])
+  player.redeal(samples.eight)
   name = copy player.app.names.value
   _ = player.press("h")
   expect player.notice().starts_with("Hint: rematch {name[3]} and {name[1]}. Either could be 2nd,")

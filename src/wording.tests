@@ -1,6 +1,7 @@
 import random
 import ./model { Match, Model, Ruling }
 import ./player { Player }
+import ./samples
 
 const places_in_words = ["1st", "2nd", "3rd", "4th"]
 
@@ -210,7 +211,7 @@ test "the longest testimony fits the screen" {
 
 test "after the last rematch, the screen says that a proved place can still be claimed" {
   var player = Player.new(3)
-  player.redeal([3, 5, 7, 6, 0, 1, 4, 2])
+  player.redeal(samples.eight)
   for (a, b) in [(4, 7), (5, 7), (0, 7), (0, 6), (1, 3), (3, 6), (1, 6)] {
     player.play(:rematch(a, b))
   }
