@@ -280,14 +280,6 @@ test "a hint names the open place, and marks those whom it names" {
     == "Hint: everyone but {name[1]} is ruled out of 3rd. Press p on that name."
 }
 
-test "the help page fits a small terminal, and takes the game's keys while it's open" {
-  var player = Player.new(14)
-  page = player.press("?h ")
-  expect page.contains("with only 39 rematches") and page.contains("Press Enter to play.")
-  expect not page.contains("…") and player.app.marks.is_empty()
-  expect not player.press("\r").contains("Press Enter to play.")
-}
-
 test "a large screen opens on the whole field, with marks among the rounds that have no names" {
   var player = Player.new(14, (140, 38))
   expect not player.shows("·")

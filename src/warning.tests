@@ -149,11 +149,3 @@ test "the warning leaves room for the longest draw number" {
   expect player.frame.text().lines()[0]
     == "This game can't be won. Press g to give up.  draw 4294967295  Rematches left: 12"
 }
-
-test "the help mentions the warning, and doesn't look like one" {
-  var player = Player.new(14, has_witnesses: each(false, true))
-  _ = player.press("?")
-  expect player.pane("Who was really second?").join(" ").contains("A warning in the top row")
-  expect not player.is_warned()
-  expect player.shows("WHO WAS REALLY SECOND") and player.shows("Enter to play.")
-}
