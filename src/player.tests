@@ -186,6 +186,11 @@ pub fn Player.play(edit self, move: Move) {
   }
 }
 
+pub fn Player.call_from_shortlist(edit self, who: Int) {
+  row = @app.shortlist().find(who) else panic("they were marked")
+  _ = @press("{home}{down.repeat(row)}r")
+}
+
 pub fn Player.find_next_witness(edit self) {
   lead = @app.game.known.witnesses.open_lead() else panic("a lead is open")
   @press_on(copy lead.witness, "w")

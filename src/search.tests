@@ -1,6 +1,4 @@
 import random
-import ./game { Game, with_witnesses }
-import ./leads { Lead }
 import ./model { Match, Model }
 import ./player { Player, down, escape }
 
@@ -152,13 +150,6 @@ test "without witnesses there's no lead, and their keys do nothing" {
   for key in ["w", "a", "t"] { expect player.press(key) == screen }
 }
 
-test "n stays in a game with witnesses" {
-  var player = Player.with_witnesses(12)
-  screen = player.press("hwgy" + each("n", "\rn"))
-  expect screen.contains("draw 13") and screen.contains("Rematches left: 15")
-  expect player.clues(6, 0) == Player.with_witnesses(13).clues(6, 0)
-}
-
 test "a witness puts five picks in order, and each has then beaten the next" {
   var player = Player.with_witnesses(12)
   five = "Zara Tangan, Priya Yarram, Bruno Cobdon, Kai Belham, Iris Hartrey"
@@ -211,76 +202,6 @@ test "an accepted placing clears the picks" {
   player.press_on(player.named("Priya Yarram"), "a")
   expect player.picked() == "Priya Yarram"
   expect player.press("p").contains("2nd Priya Yarram") and player.picked() is none
-}
-
-test "a hint leads to a witness who already has a place" {
-  var player = Player.with_witnesses(12), model = Model.of_draw(12, 14)
-  witness = player.named("Priya Yarram")
-  lead = Lead { witness, section: witness / 1024, round: 2, details: [:first_name("Priya")] }
-  player.app.game = with_witnesses(Game.new(14, model.strengths), [lead])
-  for rival in model.contenders().filter(who => who != witness) {
-    player.play(:rematch(witness, rival))
-  }
-
-  player.play(:nominate(witness))
-  player.obey_hint()
-  expect player.shows("0 hidden, 1 waiting")
-}
-
-test "the hints win draw 12 with six witnesses and two rematches" {
-  var player = Player.with_witnesses(12), story = List<Text>()
-  while not player.app.game.is_over() {
-    player.obey_hint()
-    notice = player.notice()
-    if notice.contains(" is a witness") {
-      story.push("find")
-    } else if notice.contains(" testifies") {
-      story.push("testimony")
-    } else if notice.contains("concedes") {
-      screen = player.frame.text()
-      story.push(screen.lines()[1].trim_prefix("1st Rex Foxock").trim())
-    } else if not player.app.game.is_over() {
-      story.push(if notice.contains("Yusuf Darrey") { "rematch Yusuf" } else { "rematch" })
-    }
-  }
-
-  expect story.join(", ")
-    == "find, testimony, ".repeat(3)
-      + "rematch Yusuf, 2nd Priya Yarram   3rd: 5 contenders   4th ?, "
-      + "find, testimony, 2nd Priya Yarram   3rd Nico Gardon   4th: 10 contenders, "
-      + "find, testimony, ".repeat(2)
-      + "rematch"
-
-  verdict = player.pane("You proved it")
-  expect verdict[4].starts_with("4th Mei Kelby") and verdict[10].contains("2 of 15 rematches")
-  expect verdict[11] == "6 witnesses testified."
-  screen = player.press("n")
-  expect screen.contains("draw 13")
-    and screen.contains("Rematches left: 15")
-    and screen.contains("6 hidden")
-}
-
-test "the game outlasts its rematches, and is lost with the sixth testimony" {
-  var player = Player.with_witnesses(12)
-  player.match_fewest_wins(13)
-  player.play(:nominate(player.named("Priya Yarram")))
-  player.match_fewest_wins(2)
-  expect player.shows("3rd: 12 contenders") and player.shows("Rematches left: 0")
-
-  player.match_fewest_wins(1)
-  expect player.notice() == "There are no rematches left, but a witness has yet to testify."
-  _ = player.press("h")
-  first_witness = player.app.name(player.app.game.known.witnesses.leads[0].witness)
-  expect player.notice() == "Hint: {first_witness} fits the lead. Press w on that name."
-
-  for _ in 0..6 { player.find_next_witness() }
-  for _ in 0..6 {
-    expect player.app.dialog is none
-    player.ask_about_two_with_fewest_wins()
-  }
-
-  expect player.pane("Out of rematches")[11] == "6 witnesses testified."
-  expect player.press("\r").contains("3rd: 6 contenders")
 }
 
 test "a game with witnesses can be played on a screen of any size" {

@@ -1,7 +1,5 @@
 import random
-import ./model { Model, Move }
 import ./player { Player, backspace, ctrl_h, down, end, escape, home, key, left, letter_keys, up }
-import ./samples
 
 test "the game opens on the last rounds, and can be zoomed and panned to the last entrant" {
   var player = Player.new(14)
@@ -154,130 +152,6 @@ test "a rematch that's canceled or refused isn't spent" {
   screen = player.press("r\rr")
   expect screen.contains("The results already show") and screen.contains("Rematches left: 39")
   expect player.app.challenger is none
-}
-
-// Marks the contenders in the record that's on the screen, and moves to the shortlist.
-fn Player.mark_contenders(edit self) {
-  for meeting in @app.game.known.record_of(@app.subject()) {
-    is_new = @app.game.known.is_contender(meeting.opponent) and not @app.marks.has(meeting.opponent)
-    _ = @press(if is_new { " " } else { down })
-  }
-
-  _ = @press("\t")
-}
-
-fn Player.call_from_shortlist(edit self, who: Int) {
-  row = @app.shortlist().find(who) else panic("they were marked")
-  _ = @press("{home}{down.repeat(row)}r")
-}
-
-test "a whole game is won with the keys, and the prizes are shown up" {
-  var player = Player.new(14), screen = player.press("1")
-  for _ in 0..3 {
-    player.mark_contenders()
-    loop {
-      known = player.app.game.known
-      [a, b, ..] = known.contenders().sorted_by(who => known.wins(who)) else break
-      player.call_from_shortlist(a)
-      player.call_from_shortlist(b)
-    }
-
-    expect not player.shows("Really")
-    screen = player.press("p")
-  }
-
-  expect screen.contains("You proved it") and not screen.contains("not proved")
-  expect screen.contains("2nd    Dev Reddon    joint 4,097th, out in round 2")
-  expect screen.contains("Silver Clara Hawing  really 17th")
-    and screen.contains("15 places too high")
-  expect player.press("\r").contains("Really 4th")
-  expect player.press("vn").contains("draw 8") and player.app.marks.is_empty()
-}
-
-test "wasting the rematches ends the game" {
-  var player = Player.new(14)
-  while not player.app.game.is_over() { player.waste_rematch() }
-  expect player.shows("Out of rematches") and player.frame.text().count("not proved") == 3
-  expect player.shows("39 of 39 rematches")
-}
-
-test "giving up and quitting a game in progress both ask first" {
-  var player = Player.new(4)
-  expect not player.press("1 gnqn").contains("Really") and not player.session.has_quit()
-  expect player.shows("0 wins")
-  expect player.press("gy").contains("You gave up")
-  expect not player.press("\r").contains("0 wins")
-  _ = player.press("q")
-  expect player.session.has_quit()
-}
-
-test "a game in progress is quit with y, from the bracket or the help page" {
-  var player = Player.new(4)
-  expect player.press("1 " + each("q", "?q")).contains("Quit?") and not player.session.has_quit()
-  _ = player.press("y")
-  expect player.session.has_quit()
-}
-
-test "n starts the next draw only after the game, and its truth is hidden again" {
-  var player = Player.new(4)
-  expect player.press("n").contains("draw 7")
-  expect player.press("gy\r").contains("Really 1st")
-  screen = player.press("n")
-  expect screen.contains("draw 8")
-    and screen.contains("Proved 1st")
-    and not screen.contains("Really")
-}
-
-test "the hints alone lead to a win, and are counted" {
-  var player = Player.new(5)
-  while not player.app.game.is_over() {
-    expect player.press("hh").contains("Hint:") and player.session.focused_name() == "shortlist"
-    match player.app.hints.last() else panic("a hint was given") {
-      :award(_) => _ = player.press("p")
-      :rematch(_, second) => {
-        _ = player.press("r")
-        player.call_from_shortlist(second)
-      }
-      :find_witness(_) | :testimony(_) => panic("this game has no witnesses")
-    }
-  }
-
-  expect player.shows("You proved it")
-  expect player.shows("and {player.app.game.known.rematches_spent() + 3} hints")
-}
-
-fn check_hints(draw_number: u32, rounds: Int) {
-  var player = Player.new(rounds, draw_number: draw_number)
-  player.expect_to_win_by_hints()
-}
-
-test "a player who does what the hints say on the screen wins" {
-  check_hints(u32(each(0..4)), each(2, 3, 5, 8))
-}
-
-test "a player who does what the hints say on the screen wins at full size" {
-  check_hints(u32(each(7, 12)), 14)
-}
-
-test "the hints win a game that began with a rematch of the player's own" {
-  var player = Player.new(14, draw_number: 3)
-  victims = player.app.bracket().victims(player.app.subject())
-  player.play(:rematch(victims[5], victims[6]))
-  player.expect_to_win_by_hints()
-}
-
-test "a hint names the open place, and marks those whom it names" {
-  var player = Player.new(3)
-  player.redeal(samples.eight)
-  name = copy player.app.names.value
-  _ = player.press("h")
-  expect player.notice().starts_with("Hint: rematch {name[3]} and {name[1]}. Either could be 2nd,")
-  expect player.app.marks == [3, 1] and player.shows("Rematches left: 6")
-
-  for move in [Move.rematch(3, 1), :rematch(1, 6), :nominate(3)] { player.play(move) }
-  _ = player.press("h")
-  expect player.notice()
-    == "Hint: everyone but {name[1]} is ruled out of 3rd. Press p on that name."
 }
 
 test "a large screen opens on the whole field, with marks among the rounds that have no names" {

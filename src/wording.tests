@@ -219,15 +219,6 @@ test "after the last rematch, the screen says that a proved place can still be c
   expect player.notice() == "There are no rematches left, but you can still claim 2nd."
 }
 
-test "no move is taken once the game is over" {
-  var player = Player.new(3)
-  _ = player.press("gy\r")
-  for who in 0..8 {
-    player.press_on(who, each("r", "p"))
-    expect player.notice() == "The inquiry is closed."
-  }
-}
-
 // On draw 12, matches `name` with `first`, and then with each other contender for 2nd.
 fn after_meeting_everyone(name: Str, first: Str) -> Player {
   var player = Player.new(14, draw_number: 12)

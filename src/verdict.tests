@@ -1,6 +1,8 @@
+// What the verdict says of the true order, the prizes and the player's game.
 import random
 import ./model { Model }
 import ./player { Player }
+import ./wording { ordinal }
 
 // The lines of the verdict for a player who gives up at once.
 fn verdict_on(edit player: Player) -> List<Text> {
