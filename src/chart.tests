@@ -1,6 +1,6 @@
 import random
 import ./model { Match, Model }
-import ./player { Player, cells, down, left, page_down, page_up, right, up }
+import ./player { Player, cells, down, end, left, page_down, page_up, right, up }
 
 // The rows on which `name` starts in this column of the screen.
 fn rows_naming(screen: Str, column: Int, name: Str) -> List<Int> {
@@ -115,4 +115,23 @@ test "at full size, each line leads to the match's winner, wherever the view is 
   }
 
   expect rounds_seen.size == 15
+}
+
+test "the game opens on the last rounds, and can be zoomed and panned to the last entrant" {
+  var player = Player.new(14)
+  expect player.shows("16,384 entrants") and player.shows("Champion")
+  expect player.shows("├★{player.app.name(player.app.bracket().champion)}")
+
+  bottom = player.press("+".repeat(14) + left + left + end + down)
+  expect bottom.contains("Round 1 ") and bottom.contains("16,384 {player.app.name(16_383)}")
+  expect player.app.subject() == 16_383
+}
+
+test "a large screen opens on the whole field, with marks among the rounds that have no names" {
+  var player = Player.new(14, (140, 38))
+  expect not player.shows("·")
+
+  // The mark is in the record, the shortlist, the margin and the locator. In the locator, the star
+  // would cover anyone whom the champion beat before round 10.
+  expect player.press("1{down.repeat(9)} ").count("◆") == 4
 }

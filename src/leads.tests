@@ -1,3 +1,4 @@
+import ./app { App }
 import ./draw
 import ./model { Match, Model }
 import ./names
@@ -47,4 +48,10 @@ test "a witness is singled out even if everyone has the same name" {
   var rng = random.new(each(0..4))
   strengths = draw.deal(edit rng, 14)
   _ = checked_leads(edit rng, strengths, List.filled(16_384, "Ada Ashby"))
+}
+
+test "a draw has the same names and results in both kinds of game, and always the same leads" {
+  (plain, hunt) = (App.new(12), App.new(12, has_witnesses: true))
+  expect plain.names.value == hunt.names.value and plain.bracket().defeats == hunt.bracket().defeats
+  expect hunt.game.known.witnesses == App.new(12, has_witnesses: true).game.known.witnesses
 }

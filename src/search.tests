@@ -1,6 +1,6 @@
 import random
 import ./model { Match, Model }
-import ./player { Player, down, escape }
+import ./player { Player, down }
 
 // The pane's title has both counts, so this panics if either is wrong.
 fn Player.lead_lines(self, hidden: Int, waiting: Int) -> List<Text> {
@@ -135,78 +135,4 @@ test "the lead and the highlighted wrestler's section stay in view, in any pane"
     expect player.clues(6, 0) == clues
     expect player.lead_lines(6, 0)[2] == "{reader.names[who]} is {reader.section(who)}."
   }
-}
-
-test "a draw has the same names and results in both kinds of game, and always the same leads" {
-  (plain, hunt) = (App.new(12), App.new(12, has_witnesses: true))
-  expect plain.names.value == hunt.names.value and plain.bracket().defeats == hunt.bracket().defeats
-  expect hunt.game.known.witnesses == App.new(12, has_witnesses: true).game.known.witnesses
-}
-
-test "without witnesses there's no lead, and their keys do nothing" {
-  var player = Player.new(14, draw_number: 12)
-  screen = player.press("1")
-  expect screen.contains("Rematches left: 39") and not screen.contains("Lead")
-  for key in ["w", "a", "t"] { expect player.press(key) == screen }
-}
-
-test "a witness puts five picks in order, and each has then beaten the next" {
-  var player = Player.with_witnesses(12)
-  five = "Zara Tangan, Priya Yarram, Bruno Cobdon, Kai Belham, Iris Hartrey"
-  screen = player.press("1" + "a{down}".repeat(5) + "a")
-  expect player.notice().starts_with("A witness can put only 5 in order.")
-  expect player.picked() == five and screen.contains("●Kai Belham")
-  _ = player.press("t")
-  expect player.notice() == "No witness is waiting to testify." and player.picked() == five
-
-  player.find_next_witness()
-  after = player.press("t")
-  expect player.notice().ends_with(
-    " testifies, strongest first: Priya Yarram, Iris Hartrey, Bruno Cobdon, Kai Belham, Zara Tangan."
-  )
-  expect after.contains("2nd: 10 contenders") and after.contains("Rematches left: 15")
-  expect after.contains("5 hidden, 0 waiting")
-    and player.picked() is none
-    and not after.contains("●")
-
-  wins = five.split_text(", ").map(name => player.app.game.known.wins(player.named(name)))
-  expect wins == [0, 2, 3, 4, 5]
-  player.go_to(player.named("Bruno Cobdon"))
-  record = player.pane("Bruno Cobdon")
-  expect record[0] == "At best 4th"
-    and record[4..] == ["tes lost to Iris Hartrey", "tes beat Kai Belham"]
-
-  player.play(:rematch(player.named("Priya Yarram"), player.named("Zara Tangan")))
-  expect player.notice().starts_with("The results already show that Priya Yarram is stronger")
-  player.press_on(player.named("Iris Hartrey"), "a")
-  expect player.notice()
-    == "Iris Hartrey can't be 2nd, having lost to Priya Yarram, who has no place yet."
-}
-
-test "picks outlast a hint, the help and a refused move, but not Esc, a rematch or giving up" {
-  var player = Player.with_witnesses(12)
-  _ = player.press("1a{down}a{down}aa")
-  expect player.picked() == "Zara Tangan, Priya Yarram"
-  for keys in ["p", "rr", "w", "?", escape, "h", "1r"] {
-    _ = player.press(keys)
-    expect player.app.picks.size == 2
-  }
-
-  _ = player.press(each(escape, "{down}r", "gy\r"))
-  expect player.picked() is none and player.app.picks.is_empty()
-}
-
-test "an accepted placing clears the picks" {
-  var player = Player.with_witnesses(12)
-  while player.app.game.known.contenders().size > 1 { player.obey_hint() }
-  player.press_on(player.named("Priya Yarram"), "a")
-  expect player.picked() == "Priya Yarram"
-  expect player.press("p").contains("2nd Priya Yarram") and player.picked() is none
-}
-
-test "a game with witnesses can be played on a screen of any size" {
-  size = each((0, 0), (1, 1), (30, 9), (80, 6), (200, 60))
-  var player = Player.new(14, size, has_witnesses: true)
-  for keys in ["hw", "ha{down}a", "t", "+-? ", "\rgy"] { _ = player.press(keys) }
-  expect player.app.game.is_over()
 }

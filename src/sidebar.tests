@@ -1,6 +1,6 @@
 import random
 import ./model { Model }
-import ./player { Player }
+import ./player { Player, down, end, left, up }
 import ./samples
 
 fn record_in(model: Model, names: [Text], who: Int) -> List<Text> {
@@ -96,4 +96,35 @@ test "the shortlist and the header follow the results" {
   player.press_on(4, " ")
   _ = player.press("gy\r")
   expect player.pane("Shortlist") == ["◆{name[6]} 4th", "◇{name[4]} 8th"]
+}
+
+test "Space marks a name in any pane, and contenders head the shortlist" {
+  var player = Player.new(4)
+  victims = player.app.bracket().victims(player.app.subject())
+  outsider = player.app.bracket().victims(victims[3])[0]
+  screen = player.press("1{end}\r\r{left} 1  ")
+  expect player.app.shortlist() == [victims[0], victims[1], outsider]
+  expect screen.contains("◆{player.app.name(victims[0])}")
+  expect screen.contains("◇{player.app.name(outsider).pad_end(12)} ruled out")
+
+  _ = player.press("\t{down} ")
+  expect player.app.shortlist() == [victims[0], outsider]
+  expect player.press("  ").contains("Press Space on a name")
+}
+
+test "second place is proved from the shortlist" {
+  var player = Player.new(14)
+  marked = player.press("1" + " ".repeat(14) + "\t")
+  expect marked.contains("2nd: 14 contenders") and marked.contains("Rematches left: 39")
+  expect player.press("p").contains("The committee isn't convinced.")
+
+  // The winner stays selected, with the next contender just below.
+  proved = player.press("r{down}r".repeat(13))
+  expect proved.contains("2nd: 1 contender ") and proved.contains("Rematches left: 26")
+  second = player.app.shortlist()[0]
+  expect player.press("{down}p").contains("can't be 2nd")
+
+  placed = player.press("{up}p")
+  expect placed.contains("2nd {player.app.name(second)}") and placed.contains("Proved 2nd")
+  expect player.session.focused_name() == "record"
 }

@@ -38,6 +38,17 @@ test "Esc, a hint, a refused rematch and giving up each clear the table, and cos
   expect player.at_table() is none and player.shows("Rematches left: 39")
 }
 
+test "a rematch that's canceled or refused isn't spent" {
+  var player = Player.new(14)
+  expect player.press("r").contains("already has a place")
+  expect player.press("1{down}r").contains("is at the table")
+  expect player.press(escape).contains("called off")
+  expect player.press("rr").contains("takes two")
+  screen = player.press("r\rr")
+  expect screen.contains("The results already show") and screen.contains("Rematches left: 39")
+  expect player.app.challenger is none
+}
+
 test "a refused p leaves her at the table" {
   var player = Player.new(14, draw_number: 12)
   _ = player.press("1r{down}p")
