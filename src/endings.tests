@@ -81,6 +81,13 @@ test "a game in progress is quit with y, from the bracket or the help page" {
   expect player.session.has_quit()
 }
 
+test "q doesn't ask first if there's only a pick and someone at the table" {
+  var player = Player.with_witnesses(12)
+  _ = player.press("1a{down}r")
+  expect player.picked() == "Zara Tangan" and player.at_table() == "Priya Yarram"
+  expect not player.press("q").contains("Quit?") and player.session.has_quit()
+}
+
 test "no move is taken once the game is over" {
   var player = Player.new(3)
   _ = player.press("gy\r")
@@ -88,6 +95,17 @@ test "no move is taken once the game is over" {
     player.press_on(who, each("r", "p"))
     expect player.notice() == "The inquiry is closed."
   }
+}
+
+test "after the game, g and h do nothing, and the witnesses' keys are refused" {
+  var player = Player.with_witnesses(12)
+  screen = player.press("gy\r")
+  expect player.notice()
+    == "The inquiry is closed. Each record now shows that contestant's true place."
+  expect player.press("g") == screen and player.press("h") == screen
+
+  _ = player.press(each("t", "w", "a"))
+  expect player.notice() == "The inquiry is closed."
 }
 
 test "n starts the next draw only after the game, and its truth is hidden again" {
@@ -106,4 +124,11 @@ test "n stays in a game with witnesses" {
   expect screen.contains("draw 13") and screen.contains("Rematches left: 15")
   lead_box = "Witnesses: 6 hidden, 0 waiting"
   expect player.pane(lead_box)[..2] == Player.with_witnesses(13).pane(lead_box)[..2]
+}
+
+test "the last draw is followed by the first" {
+  var player = Player.with_witnesses(4_294_967_295)
+  _ = player.press("gyn")
+  expect player.shows("entrants, draw 0 ") and player.shows("1st Hugo Mossner")
+  expect player.shows("Rematches left: 15") and player.shows("Lead: in Elsa Salrey's section,")
 }

@@ -1,6 +1,8 @@
 // That each key does what it should to the highlighted name, and nothing else.
 import random
-import ./player { Player, backspace, ctrl_h, down, key, letter_keys }
+import ./player {
+  Player, backspace, ctrl_h, down, home, key, left, letter_keys, page_down, page_up,
+}
 
 // Sends any keys and clicks that the screen listens for, and more often the `favored` keys, to
 // the end of a game or its first testimony. The model is told only of the keys that make a move,
@@ -57,6 +59,29 @@ test "without witnesses there's no lead, and their keys do nothing" {
   screen = player.press("1")
   expect screen.contains("Rematches left: 39") and not screen.contains("Lead")
   for key in ["w", "a", "t"] { expect player.press(key) == screen }
+}
+
+// The headings of the bracket's columns.
+fn Player.headings(self) -> Text {
+  screen = @frame.text()
+  screen.lines()[2].cut_text("╭").0.words().list().join(" ")
+}
+
+test "= zooms in as + does" {
+  var player = Player.new(14, draw_number: 12)
+  zoom_in = each("=", "+")
+  _ = player.press(zoom_in)
+  expect player.headings() == "Quarter-final Semi-final Final"
+  _ = player.press(zoom_in.repeat(2))
+  expect player.headings() == "Round 10 Round 11 Quarter-final"
+}
+
+test "PgDn and PgUp move through a round by a screenful" {
+  var player = Player.new(14, draw_number: 12)
+  expect player.press(left.repeat(4) + home).contains("╭ Tariq Belrey ")
+  expect player.press(page_down).contains("╭ Rex Inklow ")
+  expect player.press(page_down).contains("╭ Faye Oakman ")
+  expect player.press(page_up).contains("╭ Enzo Reding ")
 }
 
 test "Enter follows a match to the opponent, and Backspace retraces it" {

@@ -28,6 +28,14 @@ test "--witnesses is taken with or without a draw's number" {
   if has_number { expect Stdout.out.contains("draw 12") }
 }
 
+test "quitting with a pick and someone at the table is a success" {
+  run_as_written()
+  Env.arguments = ["--witnesses", "12"]
+  Stdin.after(1s, "\r1a\x1b[Br")
+  Stdin.after(2s, "q")
+  expect main() == 0 and not Stdout.out.contains("Quit?")
+}
+
 test "Ctrl-C isn't a success" {
   run_as_written()
   Stdin.after(1s, "\x03")

@@ -54,3 +54,11 @@ test "an accepted placing clears the picks" {
   expect player.picked() == "Priya Yarram"
   expect player.press("p").contains("2nd Priya Yarram") and player.picked() is none
 }
+
+test "Esc says that it dropped the picks, and says nothing if there were none" {
+  var player = Player.with_witnesses(12)
+  _ = player.press("1a{escape}")
+  expect player.notice() == "Nobody is picked now." and not player.shows("Picked:")
+  _ = player.press("t{escape}")
+  expect player.notice() == "No witness is waiting to testify."
+}

@@ -60,6 +60,28 @@ test "a refused p leaves her at the table" {
   expect player.shows("Rematches left: 38")
 }
 
+test "a pick can be called to the table, and one Esc undoes both" {
+  var player = Player.with_witnesses(12)
+  _ = player.press("1ar")
+  expect player.at_table() == "Zara Tangan" and player.picked() == "Zara Tangan"
+  expect player.pane("Rex Foxock")[1] == "R1 beat »Zara Tangan"
+
+  _ = player.press(escape)
+  expect player.at_table() is none and not player.shows("Picked:")
+  expect player.notice() == "The rematch is called off."
+}
+
+test "a testimony clears the table and the picks, and costs no rematch" {
+  var player = Player.with_witnesses(12)
+  _ = player.press("hw1a{down}a{down}r")
+  expect player.at_table() == "Bruno Cobdon"
+
+  _ = player.press("t")
+  expect player.notice() == "Gil Marner testifies, strongest first: Priya Yarram, Zara Tangan."
+  expect player.at_table() is none and not player.shows("Picked:")
+  expect player.shows("Rematches left: 15")
+}
+
 fn Player.expect_table(self, waiting: Int?) {
   name = waiting.map(who => copy @app.name(who))
   expect @at_table() == name
