@@ -4,6 +4,7 @@ import extra/tui { Run }
 import ./app { App }
 import ./bracket { Contestant }
 import ./evidence { Meeting }
+import ./keyboard
 import ./looks
 import ./names { max_name_size }
 import ./wording { ordinal }
@@ -18,16 +19,7 @@ pub fn record_pane(edit app: App) {
     ui.styled_text([standing(app, subject)], wraps: false)
     app.record_row =
       ui.list("record", record.size, app.record_row, row => meeting_line(app, record[row]))
-
-    opponent = record[app.record_row].opponent
-
-    // Here a mark also moves down a line, so that a whole record can be marked with one key.
-    if ui.is_pressed(:char(' ')) {
-      app.toggle_mark(opponent)
-      app.record_row = min(app.record_row + 1, record.size - 1)
-    }
-
-    list_keys(edit app, opponent)
+    keyboard.record_keys(edit app, record[app.record_row].opponent, record.size)
   })
 }
 
@@ -78,7 +70,7 @@ pub fn shortlist_pane(edit app: App) {
       app.shortlist_row,
       row => shortlist_line(app, shortlist[row]),
     )
-    list_keys(edit app, shortlist[app.shortlist_row])
+    keyboard.list_keys(edit app, shortlist[app.shortlist_row])
   })
 }
 
@@ -109,26 +101,4 @@ pub fn highlighted(app: App) -> Contestant {
   }
 
   app.subject()
-}
-
-fn list_keys(edit app: App, selected: Contestant) {
-  if ui.is_pressed(:enter) { app.visit(selected) }
-  if ui.is_pressed(:left) { ui.focus("bracket") }
-  contestant_keys(edit app, selected)
-}
-
-// The keys that act on the highlighted name, in whichever pane has the focus.
-pub fn contestant_keys(edit app: App, who: Contestant) {
-  if ui.is_pressed(:char(' ')) { app.toggle_mark(who) }
-  if ui.is_pressed(:char('r')) { app.call_to_table(who) }
-  if ui.is_pressed(:char('p')) {
-    open_place = app.game.known.open_place()
-    app.nominate(who)
-    if app.game.known.open_place() != open_place { ui.focus("record") }
-  }
-
-  if app.has_witnesses() {
-    if ui.is_pressed(:char('w')) { app.find_witness(who) }
-    if ui.is_pressed(:char('a')) { app.toggle_pick(who) }
-  }
 }

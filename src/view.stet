@@ -1,11 +1,11 @@
-// What the screen shows, and what each key does.
+// Lays out the screen, and draws the rows above and below the panes.
 import extra/term_ui as ui
-import extra/tui { Key, Run }
-import ./app { App, CameraMove }
-import ./camera { Viewport }
+import extra/tui { Run }
+import ./app { App }
 import ./chart
 import ./dialogs
 import ./game { places }
+import ./keyboard
 import ./looks
 import ./search
 import ./sidebar
@@ -26,7 +26,7 @@ pub fn show(edit app: App) {
     })
   })
 
-  common_keys(edit app)
+  keyboard.common_keys(edit app)
 
   // These decide what the next r or t does, so they have rows that no message can take.
   if app.challenger is some(who) { ui.label("At the table: {app.name(who)}", style: looks.bad) }
@@ -47,40 +47,6 @@ pub fn show(edit app: App) {
   }
 
   if app.dialog is some(dialog) { dialogs.show(edit app, dialog) }
-}
-
-fn common_keys(edit app: App) {
-  for place, digit in "1234".char_list() {
-    if app.game.known.podium.get(place) is some(who) and ui.is_pressed(:char(digit)) {
-      app.visit(who)
-      ui.focus("record")
-    }
-  }
-
-  // Some terminals send Ctrl-H for Backspace.
-  if ui.is_pressed(:backspace) or ui.is_pressed(:char('h'), mods: :ctrl) { app.go_back() }
-  if ui.is_pressed(:escape) { app.cancel() }
-  if app.has_witnesses() and ui.is_pressed(:char('t')) { app.ask_witness() }
-  if app.game.is_over() {
-    if ui.is_pressed(:char('v')) { app.dialog = :verdict }
-    if ui.is_pressed(:char('n')) { app.start_next() }
-  } else {
-    if ui.is_pressed(:char('h')) { take_hint(edit app) }
-    if ui.is_pressed(:char('g')) { app.dialog = :confirm_giving_up }
-  }
-
-  if ui.is_pressed(:char('?')) { app.dialog = :help }
-  if ui.is_pressed(:char('q')) { dialogs.ask_to_quit(edit app) }
-}
-
-fn take_hint(edit app: App) {
-  // A witness may have a place already, and the shortlist leaves out those who do.
-  if app.give_hint() is some(who) and app.game.known.podium.has(who) {
-    app.visit(who)
-    ui.focus("bracket")
-  } else {
-    ui.focus("shortlist")
-  }
 }
 
 const keys_in_play = [
@@ -160,37 +126,11 @@ fn bracket_pane(edit app: App) {
     viewport = chart.viewport(columns, rows)
 
     // These are outside the control, so that they work from the other panes too.
-    if ui.is_pressed(:char('+')) or ui.is_pressed(:char('=')) {
-      app.move_camera(viewport, :zoom_out(-1))
-    }
-
-    if ui.is_pressed(:char('-')) { app.move_camera(viewport, :zoom_out(1)) }
+    keyboard.zoom_keys(edit app, viewport)
 
     ui.control("bracket", width: :fill, height: :fill, has_focus => {
-      camera_keys(edit app, viewport)
-      if ui.is_pressed(:enter) { ui.focus("record") }
-      sidebar.contestant_keys(edit app, app.subject())
+      keyboard.bracket_keys(edit app, viewport)
       ui.canvas((edit frame) => chart.draw(edit frame, app, has_focus))
     })
   })
-}
-
-fn camera_keys(edit app: App, viewport: Viewport) {
-  pitch = app.camera.layout(app.bracket(), viewport).pitch_of(app.camera.cursor.round)
-  page = max(viewport.rows / pitch, 1)
-  whole = app.bracket().size()
-  moves: List<(Key, CameraMove)> = [
-    (:up, :pan(-1)),
-    (:down, :pan(1)),
-    (:page_up, :pan(-page)),
-    (:page_down, :pan(page)),
-    (:home, :pan(-whole)),
-    (:end, :pan(whole)),
-    (:left, :step(-1)),
-    (:right, :step(1)),
-  ]
-
-  for (key, move) in moves {
-    if ui.is_pressed(key) { app.move_camera(viewport, move) }
-  }
 }
