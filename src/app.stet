@@ -117,7 +117,7 @@ pub fn App.call_to_table(edit self, who: Contestant) {
     if @game.is_over() { return @refuse(:game_over) }
     if @game.known.podium.has(who) { return @refuse(:already_placed(who)) }
     @challenger = who
-    return @say(:plain, "{@name(who)} is at the table. Press r on an opponent, or Esc to cancel.")
+    return @say(:plain, wording.at_the_table(@name(who)))
   }
 
   rematch = @game.rematch(challenger, who) catch refusal { return @refuse(refusal) }
@@ -129,9 +129,9 @@ pub fn App.call_to_table(edit self, who: Contestant) {
 
 // Drops the picks, and a rematch that's waiting for an opponent.
 pub fn App.cancel(edit self) {
-  if not @picks.is_empty() { @say(:plain, "Nobody is picked now.") }
+  if not @picks.is_empty() { @say(:plain, wording.picks_dropped) }
   @picks.clear()
-  if @challenger.take() is not none { @say(:plain, "The rematch is called off.") }
+  if @challenger.take() is not none { @say(:plain, wording.rematch_called_off) }
 }
 
 pub fn App.nominate(edit self, who: Contestant) {
@@ -152,12 +152,12 @@ pub fn App.find_witness(edit self, who: Contestant) {
 pub fn App.toggle_pick(edit self, who: Contestant) {
   if @picks.has(who) {
     @picks.retain(picked => picked != who)
-    return @say(:plain, "{@name(who)} is no longer picked.")
+    return @say(:plain, wording.unpicked(@name(who)))
   }
 
   @game.check_picks(@picks + [who]) catch refusal { return @refuse(refusal) }
   @picks.push(who)
-  @say(:plain, "{@name(who)} is picked. With two to five picks, press t to ask a witness.")
+  @say(:plain, wording.picked(@name(who)))
 }
 
 pub fn App.ask_witness(edit self) {
@@ -210,7 +210,7 @@ pub fn App.give_up(edit self) {
 fn App.take_stock(edit self) {
   @is_warned = should_warn(@game)
   if not @game.is_over() { return }
-  @say(:plain, "The inquiry is closed. Each record now shows that contestant's true place.")
+  @say(:plain, wording.closing)
   @dialog = :verdict
 }
 

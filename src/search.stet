@@ -1,9 +1,10 @@
 // What the screen adds for a game with witnesses.
 import extra/term_ui as ui
 import ./app { App }
-import ./leads { Clue, head_of, section_of }
+import ./leads { Clue, section_of }
 import ./looks
 import ./sidebar
+import ./wording { described, in_section }
 
 // This goes below the bracket, so that the record keeps its height. Searching means reading
 // records.
@@ -15,14 +16,9 @@ pub fn lead_pane(app: App) {
     height: :fixed(5),
     () => {
       if witnesses.open_lead() is some(lead) {
-        ui.label(
-          "Lead: {described(app, :section(lead.section))}, {described(app, :exit_round(lead.round))},",
-          style: looks.gold,
-        )
-        ui.label(
-          "      {lead.details.map(clue => described(app, clue)).join(", ")}",
-          style: looks.gold,
-        )
+        whereabouts = clues_in_words(app, [:section(lead.section), :exit_round(lead.round)])
+        ui.label("Lead: {whereabouts},", style: looks.gold)
+        ui.label("      {clues_in_words(app, lead.details)}", style: looks.gold)
       } else {
         ui.label("No lead is open.", style: looks.faint)
         ui.spacer()
@@ -30,19 +26,13 @@ pub fn lead_pane(app: App) {
 
       is_warm = witnesses.open_lead()?.section == section_of(who)
       ui.label(
-        "{app.name(who)} is {described(app, :section(section_of(who)))}.",
+        "{app.name(who)} is {in_section(app.names.value, app.bracket(), section_of(who))}.",
         style: if is_warm { looks.good } else { looks.plain },
       )
     },
   )
 }
 
-fn described(app: App, clue: Clue) -> Text {
-  match clue {
-    :section(section) => "in {app.name(head_of(app.bracket(), section))}'s section"
-    :exit_round(round) => "out in round {round}"
-    :first_name(name) => "first name {name}"
-    :victim_surname(name) => if "AEIOU".has(name[0]) { "beat an {name}" } else { "beat a {name}" }
-    :conqueror_exit_round(round) => "conqueror out in round {round}"
-  }
+fn clues_in_words(app: App, clues: [Clue]) -> Text {
+  clues.map(clue => described(app.names.value, app.bracket(), clue)).join(", ")
 }

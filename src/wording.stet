@@ -1,4 +1,5 @@
-// How the game puts things into words.
+// Every message that appears at the foot of the screen, and the words for a clue. The panes and the
+// dialogs have their own labels and text.
 import ./advice { Advice }
 import ./bracket { Bracket, Contestant }
 import ./evidence { Evidence, Rematch }
@@ -9,6 +10,14 @@ import ./witnesses { max_picks }
 pub const opening = "Silver went to the losing finalist. But who else lost only to the champion? Press 1 for the champion's record."
 
 pub const opening_with_witnesses = "You'll need the witnesses. Find the lead's section among the last sixteen, under Round 11, and go left from there. Press w on whoever fits."
+
+pub const closing = "The inquiry is closed. Each record now shows that contestant's true place."
+
+pub fn at_the_table(name: Str) -> Text {
+  "{name} is at the table. Press r on an opponent, or Esc to cancel."
+}
+
+pub const rematch_called_off = "The rematch is called off."
 
 const victories = [
   "flattens", "outlasts", "overpowers", "wears down", "topples", "sees off", "pins",
@@ -37,6 +46,14 @@ pub fn witness_found(name: Str, known: Evidence) -> Text {
   next = if known.witnesses.hidden() > 0 { "There's a new lead." } else { "She's the last." }
   "{name} is a witness, and will wait until you want her. {next}"
 }
+
+pub fn picked(name: Str) -> Text {
+  "{name} is picked. With two to five picks, press t to ask a witness."
+}
+
+pub fn unpicked(name: Str) -> Text { "{name} is no longer picked." }
+
+pub const picks_dropped = "Nobody is picked now."
 
 pub fn testimony(names: [Text], known: Evidence, heard: Testimony) -> Text {
   report = "{names[heard.witness]} testifies, strongest first: {listed(names, heard.order)}."
@@ -85,14 +102,30 @@ pub fn refusal(names: [Text], known: Evidence, reason: Refusal) -> Text {
   }
 }
 
+// A clue as a lead gives it.
+pub fn described(names: [Text], bracket: Bracket, clue: Clue) -> Text {
+  match clue {
+    :section(section) => in_section(names, bracket, section)
+    :exit_round(round) => "out in round {round}"
+    :first_name(name) => "first name {name}"
+    :victim_surname(name) => if "AEIOU".has(name[0]) { "beat an {name}" } else { "beat a {name}" }
+    :conqueror_exit_round(round) => "conqueror out in round {round}"
+  }
+}
+
+// The same clue, said of someone who doesn't fit it.
 fn mismatch(names: [Text], bracket: Bracket, clue: Clue) -> Text {
   match clue {
-    :section(section) => "she isn't in {names[head_of(bracket, section)]}'s section"
+    :section(section) => "she isn't {in_section(names, bracket, section)}"
     :exit_round(round) => "she didn't go out in round {round}"
     :first_name(name) => "her first name isn't {name}"
     :victim_surname(name) => "she beat nobody with the surname {name} in the tournament"
     :conqueror_exit_round(round) => "her conqueror didn't go out in round {round}"
   }
+}
+
+pub fn in_section(names: [Text], bracket: Bracket, section: Size) -> Text {
+  "in {names[head_of(bracket, section)]}'s section"
 }
 
 pub fn ordinal(number: Size) -> Text {
