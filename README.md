@@ -122,4 +122,4 @@ Where the proofs stop:
 - The names and the layout.
 
 ## The code
-In src/, the rules are `bracket`, `evidence` (what the player knows), `leads`, `witnesses` and `game` (the referee). `advice` is the careful player, and `fairness` proves that she always wins. `outlook` says when a game can't be won, by the sums in `workload`, and `lost_causes` proves that such a game really is lost. `app` holds the interface's state, which `view`, `chart`, `sidebar`, `search` and `dialogs` draw, and `secrecy` proves that it gives no strength away. `refusals` proves what a refused move leaves alone. The tests of the screen share `player.tests`, which types and reads, and `model.tests`, the plain model.
+In src/, the rules are `bracket`, `evidence` (what the player knows), `leads`, `witnesses` and `game` (the referee). `advice` is the careful player, and `careful_play` proves that she always wins. `outlook` says when a game can't be won, by the sums in `workload`, and `lost_causes` proves that such a game really is lost. `app` holds the interface's state, which `view`, `chart`, `sidebar`, `lead_box` and `dialogs` draw, and `secrecy` proves that it gives no strength away. `refusals` proves what a refused move leaves alone. The tests of the screen share `player.tests`, which types and reads, and `model.tests`, the plain model.

@@ -6,7 +6,7 @@
 // last placing has a guess with nothing left to do. Nothing calls these functions.
 import ./bracket { Contestant }
 import ./evidence { Evidence, Finding, findings_from }
-import ./fairness { is_ranking }
+import ./careful_play { is_ranking }
 import ./game { Game, places }
 import ./outlook {
   Guess, counts_differ_only_in, every_guess_fails, is_next_in_line, gets_the_warning,

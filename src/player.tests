@@ -54,7 +54,7 @@ pub fn Player.redeal(edit self, strengths: [Int]) {
   @go_to(@app.bracket().champion)
 }
 
-// A model of this game as it began. Who its witnesses should be is checked in `search`'s tests.
+// A model of this game as it began. Who its witnesses should be is checked in `lead_box.tests`.
 pub fn Player.model(self) -> Model {
   witnesses = @app.game.known.witnesses.leads.map(lead => Int(lead.witness))
   Model.of_draw(@app.draw_number, @app.bracket().rounds, witnesses)

@@ -62,7 +62,7 @@ fn Twins.probe(edit self, edit rng: Rng) {
   }
 }
 
-// Presses any keys that the screen listens for, until there's a fair way to tell the games apart.
+// Presses any keys that the screen listens for, until the games may rightly be told apart.
 fn Twins.wander(edit self, steps: Int, edit rng: Rng) {
   for _ in 0..steps {
     expect @one.session.active_events() == @other.session.active_events()

@@ -7,7 +7,7 @@ import ./dialogs
 import ./game { places }
 import ./keyboard
 import ./looks
-import ./search
+import ./lead_box
 import ./sidebar
 import ./wording { listed, ordinal }
 
@@ -17,7 +17,7 @@ pub fn show(edit app: App) {
   ui.row(height: :fill, () => {
     ui.column(width: :fill, () => {
       bracket_pane(edit app)
-      if app.has_witnesses() { search.lead_pane(app) }
+      if app.has_witnesses() { lead_box.show(app) }
     })
 
     ui.column(width: :fixed(sidebar.width), () => {

@@ -155,7 +155,7 @@ fn check_notices(draw_number: u32, rounds: Int, has_witnesses: Bool = false) {
     if model.is_over() { break }
     if rounds <= 3 { expect player.is_warned() == not model.could_be_won() }
 
-    // Which clue she fails is checked in `search`'s tests.
+    // Which clue she fails is checked in `lead_box.tests`.
     notice = player.notice()
     checked = if ruling is :not_the_witness(_) { notice.cut(':').0 } else { notice[..] }
     expect true_notices(player.app.names.value, model, ruling).has(checked)

@@ -1,3 +1,4 @@
+// Reading leads from the screen, and finding their witnesses.
 import random
 import ./model { Match, Model }
 import ./player { Player, down }

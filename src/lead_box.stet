@@ -1,4 +1,4 @@
-// What the screen adds for a game with witnesses.
+// The box that shows the open lead, in a game with witnesses.
 import extra/term_ui as ui
 import ./app { App }
 import ./leads { Clue, section_of }
@@ -8,7 +8,7 @@ import ./wording { described, in_section }
 
 // This goes below the bracket, so that the record keeps its height. Searching means reading
 // records.
-pub fn lead_pane(app: App) {
+pub fn show(app: App) {
   witnesses = app.game.known.witnesses
   who = sidebar.highlighted(app)
   ui.panel(
