@@ -111,37 +111,70 @@ fn App.select_on_shortlist(edit self, who: Contestant) {
   if @shortlist().find(who) is some(row) { @shortlist_row = row }
 }
 
-// The first contestant who's called waits at the table, and the second plays them.
+// These end a rematch's wait for an opponent, and most of them drop the picks too. Anything else,
+// such as another refused move, leaves both as they are.
+table EndOfWait   | drops_picks: Bool {
+  escape          | true
+  rematch         | true
+  refused_rematch | false
+  hint            | false
+  testimony       | true
+  placing         | true
+  giving_up       | true
+}
+
+fn App.clear_after(edit self, cause: EndOfWait) {
+  @challenger = none
+  if cause.drops_picks { @picks.clear() }
+}
+
+// The first contestant who's called waits at the table, and the second plays her.
 pub fn App.call_to_table(edit self, who: Contestant) {
-  challenger = @challenger.take() else {
-    if @game.is_over() { return @refuse(:game_over) }
-    if @game.known.podium.has(who) { return @refuse(:already_placed(who)) }
-    @challenger = who
-    return @say(:plain, wording.at_the_table(@name(who)))
+  if @challenger is some(challenger) { @hold_rematch(challenger, who) } else { @seat(who) }
+}
+
+fn App.seat(edit self, who: Contestant) {
+  if @game.is_over() { return @refuse(:game_over) }
+  if @game.known.podium.has(who) { return @refuse(:already_placed(who)) }
+  @challenger = who
+  @say(:plain, wording.at_the_table(@name(who)))
+}
+
+fn App.hold_rematch(edit self, challenger: Contestant, opponent: Contestant) {
+  played = @game.rematch(challenger, opponent) catch refusal {
+    @clear_after(:refused_rematch)
+    return @refuse(refusal)
   }
 
-  rematch = @game.rematch(challenger, who) catch refusal { return @refuse(refusal) }
-  @picks.clear()
-  @select_on_shortlist(rematch.winner)
-  @say(:good, wording.rematch(@names.value, @game.known, rematch))
+  @clear_after(:rematch)
+  @select_on_shortlist(played.winner)
+  @say(:good, wording.rematch(@names.value, @game.known, played))
   @take_stock()
 }
 
-// Drops the picks, and a rematch that's waiting for an opponent.
 pub fn App.cancel(edit self) {
-  if not @picks.is_empty() { @say(:plain, wording.picks_dropped) }
-  @picks.clear()
-  if @challenger.take() is not none { @say(:plain, wording.rematch_called_off) }
+  if @challenger is not none {
+    @say(:plain, wording.rematch_called_off)
+  } else if not @picks.is_empty() {
+    @say(:plain, wording.picks_dropped)
+  }
+
+  @clear_after(:escape)
 }
 
-pub fn App.nominate(edit self, who: Contestant) {
-  @game.award(who) catch refusal { return @refuse(refusal) }
-  @picks.clear()
-  @challenger = none
+// Returns whether the placing was accepted.
+pub fn App.nominate(edit self, who: Contestant) -> Bool {
+  @game.award(who) catch refusal {
+    @refuse(refusal)
+    return false
+  }
+
+  @clear_after(:placing)
   @visit(who)
   @shortlist_row = 0
   @say(:good, wording.placing(@name(who), @game.known.podium.size))
   @take_stock()
+  true
 }
 
 pub fn App.find_witness(edit self, who: Contestant) {
@@ -163,8 +196,7 @@ pub fn App.toggle_pick(edit self, who: Contestant) {
 pub fn App.ask_witness(edit self) {
   // allow(slow-guard): there are at most five picks
   testimony = @game.testify(@picks) catch refusal { return @refuse(refusal) }
-  @picks.clear()
-  @challenger = none
+  @clear_after(:testimony)
   @select_on_shortlist(testimony.order[0])
   @say(:good, wording.testimony(@names.value, @game.known, testimony))
   @take_stock()
@@ -182,15 +214,17 @@ pub fn App.give_hint(edit self) -> Contestant? {
   proof someone_contends(@game)
   hint = advise(@game.known, @game.rematches_left())
   named = hint.named()
-  @marks = joined(@marks, named)
+  @marks = also_marking(@marks, named)
   @select_on_shortlist(named[0])
-  @challenger = none
+  @clear_after(:hint)
   @hints.push_unique(hint)
   @say(:plain, wording.hint(@names.value, @game.known, hint))
   named[0]
 }
 
-fn joined(take marks: List<Contestant>, more: [Contestant]) -> List<Contestant> {
+// This is a function of its own for `secrecy`. The prover sees that two calls with equal arguments
+// agree, but not that two runs of a loop inside `give_hint` do.
+fn also_marking(take marks: List<Contestant>, more: [Contestant]) -> List<Contestant> {
   for who in more { marks.push_unique(who) }
   marks
 }
@@ -200,8 +234,7 @@ fn App.refuse(edit self, refusal: Refusal) {
 }
 
 pub fn App.give_up(edit self) {
-  @challenger = none
-  @picks.clear()
+  @clear_after(:giving_up)
   @game.give_up()
   @take_stock()
 }

@@ -98,9 +98,8 @@ fn contestant_keys(edit app: App, who: Contestant) {
   if ui.is_pressed(:char(' ')) { app.toggle_mark(who) }
   if ui.is_pressed(:char('r')) { app.call_to_table(who) }
   if ui.is_pressed(:char('p')) {
-    open_place = app.game.known.open_place()
-    app.nominate(who)
-    if app.game.known.open_place() != open_place { ui.focus("record") }
+    is_accepted = app.nominate(who)
+    if is_accepted { ui.focus("record") }
   }
 
   if app.has_witnesses() {

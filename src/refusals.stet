@@ -8,8 +8,11 @@ spec fn differ_only_in_notice(before: App, after: App) -> Bool {
   identical(after, App { ..before, notice: after.notice })
 }
 
-pub fn a_refused_placing_costs_nothing(edit app: App, who: Contestant) {
+pub fn a_refused_placing_costs_nothing(edit app: App, who: Contestant) -> Bool {
   claim if identical(app.game, old app.game) { differ_only_in_notice(old app, app) }
+
+  // It says that the placing was accepted just when a place was given.
+  claim result == (app.game.known.podium.size > old app.game.known.podium.size)
 
   app.nominate(who)
 }

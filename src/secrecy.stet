@@ -47,8 +47,8 @@ pub fn nominating_gives_nothing_away(edit one: App, edit other: App, who: Contes
   proved require look_alike(one, other)
   claim succeeds and look_alike(one, other)
 
-  one.nominate(who)
-  other.nominate(who)
+  _ = one.nominate(who)
+  _ = other.nominate(who)
 }
 
 pub fn a_hint_gives_nothing_away(edit one: App, edit other: App) {
