@@ -1,6 +1,6 @@
 import random
 import ./bracket { Rounds, full_rounds }
-import ./evidence { Rematch }
+import ./evidence { Finding }
 import ./game { Game }
 import ./samples { follow, game_of }
 
@@ -108,7 +108,8 @@ fn worst_case(known: Evidence) -> WorstCase {
 }
 
 fn worst_case_after(known: Evidence, winner: Contestant, loser: Contestant) -> WorstCase {
-  worst_case(Evidence { ..known, findings: known.findings + [Rematch { winner, loser }.finding()] })
+  played = Finding { winner, loser, source: :rematch }
+  worst_case(Evidence { ..known, findings: known.findings + [played] })
 }
 
 test "whichever contenders have met so far, the advice is sure to win if any pairing is" {

@@ -93,8 +93,8 @@ pub fn play_carefully(
         played = game.rematch(first, second)
         spec order = [played.winner, played.loser]
         prove have_fewest_wins(before, order)
-        prove is_ranking(before, game.known, order, [played.finding()])
-        proof ranking_stays_on_track(before, game.known, ladder, order, [played.finding()])
+        prove is_ranking(before, game.known, order, [played])
+        proof ranking_stays_on_track(before, game.known, ladder, order, [played])
         spec ladder = ladder_after_ranking(before, ladder, order)
       }
       :find_witness(who) => {

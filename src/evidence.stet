@@ -3,20 +3,10 @@
 import ./bracket { Bracket, Contestant, Defeat, stronger_always_won }
 import ./witnesses { Witnesses }
 
-pub data Rematch { winner: Contestant, loser: Contestant }
-
-pub spec fn Rematch.is_between(self, a: Contestant, b: Contestant) -> Bool {
-  (@winner == a and @loser == b) or (@winner == b and @loser == a)
-}
-
 pub type Source = rematch | testimony
 
 // A result that the player has learned since the tournament.
 pub data Finding { winner: Contestant, loser: Contestant, source: Source }
-
-pub fn Rematch.finding(self) -> Finding {
-  Finding { winner: @winner, loser: @loser, source: :rematch }
-}
 
 // What a testimony adds: each in its order has beaten the next.
 pub fn findings_from(order: [Contestant]) -> List<Finding> {
@@ -172,15 +162,22 @@ pub fn Evidence.known_betters(self, who: Contestant) -> List<Contestant> {
   betters
 }
 
+// The result of a rematch that needn't be played, since the known results already give it.
+pub data Foregone { stronger: Contestant, weaker: Contestant }
+
+pub spec fn Foregone.is_between(self, a: Contestant, b: Contestant) -> Bool {
+  (@stronger == a and @weaker == b) or (@stronger == b and @weaker == a)
+}
+
 // Returns how a rematch of two unplaced contestants would end, if a chain of wins already says.
-pub fn Evidence.foregone_result(self, a: Contestant, b: Contestant) -> Rematch? {
+pub fn Evidence.foregone_result(self, a: Contestant, b: Contestant) -> Foregone? {
   claim if @contends(a) and @contends(b) { result is none }
   claim if result is some(foregone) {
-    foregone.is_between(a, b) and @shows_stronger(foregone.winner, foregone.loser)
+    foregone.is_between(a, b) and @shows_stronger(foregone.stronger, foregone.weaker)
   }
 
-  if @known_betters(b).has(a) { return Rematch { winner: a, loser: b } }
-  if @known_betters(a).has(b) { return Rematch { winner: b, loser: a } }
+  if @known_betters(b).has(a) { return Foregone { stronger: a, weaker: b } }
+  if @known_betters(a).has(b) { return Foregone { stronger: b, weaker: a } }
   none
 }
 

@@ -48,7 +48,7 @@ test "testimony counts just as a rematch does, and a record tells them apart" {
   known.findings.push(Finding { winner: 3, loser: 1, source: :rematch })
   expect known.contenders() == [3] and known.rematches_spent() == 1
   expect known.wins(1) == 2 and known.best_place(6) == 4
-  expect known.foregone_result(6, 3) == Rematch { winner: 3, loser: 6 }
+  expect known.foregone_result(6, 3) == Foregone { stronger: 3, weaker: 6 }
   expect known.record_of(1)[2..] == [
     Meeting { opponent: 6, has_won: true, occasion: :inquiry(:testimony) },
     Meeting { opponent: 3, has_won: false, occasion: :inquiry(:rematch) },

@@ -1,7 +1,7 @@
 // The referee. It alone holds the strengths, and it decides rematches, testimony and placings.
 import ./bracket { Bracket, Contestant, Rounds, field_size, play_match }
 import ./evidence {
-  Evidence, Rematch, findings_from, order_behind, the_best_is_a_contender,
+  Evidence, Finding, Foregone, findings_from, order_behind, the_best_is_a_contender,
   the_last_one_left_is_the_best,
 }
 import ./leads { Lead }
@@ -16,7 +16,7 @@ pub type Refusal =
   | game_over
   | same_contestant
   | already_placed(Contestant)
-  | already_known(Rematch)
+  | already_known(Foregone)
   | no_rematches_left
   | ruled_out(who: Contestant, beaten_by: Contestant)
   | not_proved(rival: Contestant)
@@ -173,13 +173,13 @@ pub spec fn Game.is_true_of_rematch(self, reason: Refusal, a: Contestant, b: Con
     :same_contestant => a == b
     :already_placed(who) => (who == a or who == b) and @known.podium.has(who)
     :already_known(foregone) =>
-      foregone.is_between(a, b) and @known.shows_stronger(foregone.winner, foregone.loser)
+      foregone.is_between(a, b) and @known.shows_stronger(foregone.stronger, foregone.weaker)
     :no_rematches_left => @rematches_left() == 0
     else => false
   }
 }
 
-pub fn Game.rematch(edit self, a: Contestant, b: Contestant) -> Rematch {
+pub fn Game.rematch(edit self, a: Contestant, b: Contestant) -> Finding {
   require a < @known.size() and b < @known.size()
 
   // Two contenders can always meet while the allowance lasts.
@@ -192,8 +192,9 @@ pub fn Game.rematch(edit self, a: Contestant, b: Contestant) -> Rematch {
   claim @strengths == old @strengths and @has_given_up == old @has_given_up
   claim identical(@known.witnesses, old @known.witnesses)
   claim if succeeds {
-    (result == Rematch { winner: a, loser: b } or result == Rematch { winner: b, loser: a })
-      and @known.findings == old @known.findings + [result.finding()]
+    ((result.winner == a and result.loser == b) or (result.winner == b and result.loser == a))
+      and result.source == :rematch
+      and @known.findings == old @known.findings + [result]
       and [result.winner, result.loser] == order_behind(@known.findings[old @known.findings.size..])
       and @known.bracket == old @known.bracket
       and @known.podium == old @known.podium
@@ -207,8 +208,8 @@ pub fn Game.rematch(edit self, a: Contestant, b: Contestant) -> Rematch {
   if @rematches_left() == 0 { fail Refusal.no_rematches_left }
 
   (winner, loser) = play_match(@strengths.value, a, b)
-  played = Rematch { winner, loser }
-  @known.findings.push(played.finding())
+  played = Finding { winner, loser, source: :rematch }
+  @known.findings.push(played)
   played
 }
 

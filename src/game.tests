@@ -8,8 +8,8 @@ expect allowance(full_rounds) == 39 and allowance(full_rounds, 6) == 15
 
 test "a first-round loser is proved to be second" {
   var game = eight()
-  expect game.rematch(1, 3) == Rematch { winner: 3, loser: 1 }
-  expect game.rematch(3, 6) == Rematch { winner: 3, loser: 6 }
+  expect game.rematch(1, 3) == Finding { winner: 3, loser: 1, source: :rematch }
+  expect game.rematch(3, 6) == Finding { winner: 3, loser: 6, source: :rematch }
   game.award(3)
   _ = game.rematch(1, 6)
   game.award(1)
@@ -33,8 +33,8 @@ test "a rematch that could teach nothing is refused, and costs nothing" {
   expect game.rematch(1, 1) fails :same_contestant
   expect game.rematch(1, 2) fails :already_placed(2)
   expect game.rematch(2, 1) fails :already_placed(2)
-  expect game.rematch(4, 6) fails :already_known(Rematch { winner: 6, loser: 4 })
-  expect game.rematch(6, 7) fails :already_known(Rematch { winner: 6, loser: 7 })
+  expect game.rematch(4, 6) fails :already_known(Foregone { stronger: 6, weaker: 4 })
+  expect game.rematch(6, 7) fails :already_known(Foregone { stronger: 6, weaker: 7 })
   expect game.rematches_left() == 6
 }
 
@@ -60,9 +60,12 @@ test "nothing more can be played once the truth is out" {
   expect game.award(3) fails :game_over
 }
 
+// A match of the tournament, or a rematch.
+data Win { winner: Contestant, loser: Contestant }
+
 // A plain model of "ruled out". It tries every order of the eight that begins with `order` and puts
 // no loser above their winner, and notes who can stand in each place.
-fn try_orders(results: [Rematch], edit order: List<Contestant>, edit possible: List<Set<Int>>) {
+fn try_orders(results: [Win], edit order: List<Contestant>, edit possible: List<Set<Int>>) {
   if order.size == 8 {
     for place, who in order { possible[place].add(who) }
   }
@@ -81,9 +84,9 @@ fn try_orders(results: [Rematch], edit order: List<Contestant>, edit possible: L
 test "a placing is accepted just when every possible order agrees" (seed: u32) {
   var rng = random.new(seed), strengths = List.filled_by(8, strength => strength)
   rng.shuffle(edit strengths)
-  var game = Game.new(3, strengths), results = List<Rematch>()
+  var game = Game.new(3, strengths), results = List<Win>()
   for winner in 0..8 {
-    for loser in game.known.bracket.victims(winner) { results.push(Rematch { winner, loser }) }
+    for loser in game.known.bracket.victims(winner) { results.push(Win { winner, loser }) }
   }
 
   while not game.is_over() {
@@ -104,9 +107,8 @@ test "a placing is accepted just when every possible order agrees" (seed: u32) {
 
     // One side is a contender, so that many games get as far as fourth place.
     if could_be.size > 1 {
-      results.push(game.rematch(could_be[rng.below(could_be.size)], rng.below(8)) catch _ {
-        continue
-      })
+      played = game.rematch(could_be[rng.below(could_be.size)], rng.below(8)) catch _ { continue }
+      results.push(Win { winner: played.winner, loser: played.loser })
     }
   }
 }
@@ -138,7 +140,7 @@ test "each witness who was found testifies once, about two to five contenders" {
 
   expect game.testify([47, 61, 31, 59, 55]) == Testimony { witness: 1, order: [61, 59, 55, 47, 31] }
   expect game.known.contenders() == [61, 62] and game.rematches_left() == 7
-  expect game.rematch(31, 61) fails :already_known(Rematch { winner: 61, loser: 31 })
+  expect game.rematch(31, 61) fails :already_known(Foregone { stronger: 61, weaker: 31 })
   expect game.testify([61, 62]) fails :no_witness_waiting
 
   game.find_witness(9)

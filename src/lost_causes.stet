@@ -55,7 +55,7 @@ fn try_rematch(edit game: Game, a: Contestant, b: Contestant) {
   prove every guess: Guess {
     if guess.is_possible(game.known) { guess.workload(game.known).is_too_much(left - 1, witnesses) }
   } by {
-    effects_of_rematch(before, game.known, played.finding(), guess)
+    effects_of_rematch(before, game.known, played, guess)
     a_rematch_saves_one(guess.workload(before), guess.workload(game.known), left, witnesses)
   }
 }

@@ -2,7 +2,7 @@
 // dialogs have their own labels and text.
 import ./advice { Advice }
 import ./bracket { Bracket, Contestant }
-import ./evidence { Evidence, Rematch }
+import ./evidence { Evidence, Finding }
 import ./game { Refusal, Testimony, places }
 import ./leads { Clue, head_of }
 import ./witnesses { max_picks }
@@ -24,7 +24,7 @@ const victories = [
 ]
 
 // The verb goes by turns, so that it says nothing about how close their strengths are.
-pub fn rematch(names: [Text], known: Evidence, played: Rematch) -> Text {
+pub fn rematch(names: [Text], known: Evidence, played: Finding) -> Text {
   verb = victories[known.rematches_spent() % victories.size]
   is_upset = known.bracket.rounds_won(played.winner) < known.bracket.rounds_won(played.loser)
   ending = if is_upset { ", who went further in the tournament!" } else { "." }
@@ -82,7 +82,7 @@ pub fn refusal(names: [Text], known: Evidence, reason: Refusal) -> Text {
     :game_over => "The inquiry is closed."
     :same_contestant => "A rematch takes two. It's called off."
     :already_placed(who) => "{names[who]} already has a place."
-    :already_known(foregone) => "The results already show that {names[foregone.winner]} is stronger than {names[foregone.loser]}. No rematch was spent."
+    :already_known(foregone) => "The results already show that {names[foregone.stronger]} is stronger than {names[foregone.weaker]}. No rematch was spent."
     :no_rematches_left if known.contenders().size > 1 =>
       "There are no rematches left, but a witness has yet to testify."
     :no_rematches_left => "There are no rematches left, but you can still claim {place}."
