@@ -1,4 +1,4 @@
-// The boxes that open over the bracket.
+// The boxes that open over the bracket, and the keys that each of them takes.
 import extra/term_ui as ui
 import extra/tui { Run }
 import ./app { App, Dialog }
@@ -52,10 +52,28 @@ const about_the_warning = "A warning in the top row tells you when even luck can
 
 const about_hints = "Hints are sure to win only if you follow them from your first move."
 
+// All that the help's first page does differently in the two kinds of game.
+data FirstPage { strategy: Text, prompt: Text, next_page: Dialog? }
+
+const without_witnesses = FirstPage {
+  strategy: "There are just enough rematches. Those whom the true second beats will be your suspects "
+    + "for third, so match the contenders with fewest wins first.",
+  prompt: "Press Enter to play.",
+  next_page: none,
+}
+
+const with_witnesses = FirstPage {
+  strategy: "The rematches alone are seldom enough. Six witnesses are hidden in the bracket, and "
+    + "each can put five contenders in order.",
+  prompt: "Press Space to read about the witnesses, or Enter to play.",
+  next_page: :help_on_witnesses,
+}
+
 // At 80 by 24, one more row on either page would cover the top row, where the warning goes.
 fn help(edit app: App) {
   entrants = app.bracket().size().with_commas()
   rematches = app.game.allowance()
+  page = if app.has_witnesses() { with_witnesses } else { without_witnesses }
   ui.dialog("help", "Who was really second?", width: :fixed(wide), gap: 1, () => {
     ui.text(
       "{entrants} arm wrestlers fought a knockout, and silver went to the losing finalist. You "
@@ -66,35 +84,28 @@ fn help(edit app: App) {
       "The stronger always wins, so a loss to anyone who has no place yet rules a wrestler out of "
         + "the next place. The committee accepts a name only when everyone else is ruled out."
     )
-    if app.has_witnesses() {
-      ui.text(
-        "The rematches alone are seldom enough. Six witnesses are hidden in the bracket, and each can "
-          + "put five contenders in order. {about_the_warning}\n{about_hints}"
-      )
-    } else {
-      ui.text(
-        "There are just enough rematches. Those whom the true second beats will be your suspects for "
-          + "third, so match the contenders with fewest wins first. {about_the_warning}\n{about_hints}"
-      )
-    }
+    without_blank_rows(() => {
+      ui.text("{page.strategy} {about_the_warning}")
+      ui.text(about_hints)
+    })
 
-    ui.column(() => {
+    without_blank_rows(() => {
       ui.row(() => {
         key_list(moving_keys)
         key_list(playing_keys)
       })
 
-      if app.has_witnesses() {
-        ui.label("Press Space to read about the witnesses, or Enter to play.", style: looks.gold)
-        if ui.is_pressed(:char(' ')) { app.dialog = :help_on_witnesses }
-      } else {
-        ui.label("Press Enter to play.", style: looks.gold)
-      }
+      ui.label(page.prompt, style: looks.gold)
     })
 
+    if page.next_page is some(next) and ui.is_pressed(:char(' ')) { app.dialog = next }
     leaving_keys(edit app)
   })
 }
+
+// The dialog's gap puts a blank row between its parts. This makes one part of several, since the
+// page has no row to spare.
+fn without_blank_rows(parts: fn()) { ui.column(parts) }
 
 fn help_on_witnesses(edit app: App) {
   ui.dialog("witnesses", "The witnesses", width: :fixed(wide), gap: 1, () => {
