@@ -6,8 +6,8 @@ import ./chart
 import ./dialogs
 import ./game { places }
 import ./keyboard
-import ./looks
 import ./lead_box
+import ./looks
 import ./sidebar
 import ./wording { listed, ordinal }
 
